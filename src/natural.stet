@@ -1,0 +1,173 @@
+// Whole numbers of any size that aren't negative.
+//
+// The limbs are decimal, because the command prints two long numbers for every term. With binary
+// limbs each of those would take quadratic time, while the arithmetic for a term is only linear.
+
+const limb_digits = 9
+const base = 1_000_000_000
+
+type Limb = u32 where it < base
+
+// The least significant limb comes first. Zero has no limbs, so `==` compares values.
+pub type Natural { limbs: List<Limb> } where is_trimmed(limbs)
+
+pub const zero: Natural = Natural { limbs: [] }
+const one: Natural = Natural { limbs: [1] }
+
+fn is_trimmed(limbs: [Limb]) -> Bool { limbs.size == 0 or limbs[limbs.size - 1] != 0 }
+
+fn trimmed(take limbs: List<Limb>) -> Natural {
+  while not is_trimmed(limbs) { _ = limbs.pop() }
+  Natural { limbs }
+}
+
+pub fn Natural.new(n: u64) -> Natural {
+  trimmed([u32(n % base), u32(n / base % base), u32(n / base / base)])
+}
+
+pub fn Natural.is_zero(self) -> Bool { @limbs.is_empty() }
+
+pub fn Natural.is_below(self, other: Natural) -> Bool {
+  if @limbs.size != other.limbs.size { return @limbs.size < other.limbs.size }
+  for at in reverse 0..@limbs.size {
+    if @limbs[at] != other.limbs[at] { return @limbs[at] < other.limbs[at] }
+  }
+
+  false
+}
+
+// Adds `limbs * factor` to `total`, and returns what's carried out of its top.
+fn add_row(edit total: [Limb], limbs: [Limb], factor: Limb) -> Limb {
+  require total.size == limbs.size
+
+  var carry: Limb = 0
+  for at, limb in limbs {
+    sum = u64(limb) * factor + total[at] + carry
+    total[at] = u32(sum % base)
+    carry = u32(sum / base)
+  }
+
+  carry
+}
+
+// Subtracts `limbs * factor` from `total`, and returns what's borrowed from beyond its top.
+fn subtract_row(edit total: [Limb], limbs: [Limb], factor: Limb) -> Limb {
+  require total.size == limbs.size
+
+  var borrow: Limb = 0
+  for at, limb in limbs {
+    // Adding to the nines' complement subtracts, with no sign to branch on.
+    sum = u64(limb) * factor + (base - 1 - total[at]) + borrow
+    total[at] = base - 1 - u32(sum % base)
+    borrow = u32(sum / base)
+  }
+
+  borrow
+}
+
+// Returns `self + other * factor * base^shift`.
+fn Natural.plus_row(take self, other: Natural, factor: Limb, shift: Size) -> Natural {
+  var limbs = take @limbs, at = shift + other.limbs.size
+  limbs.grow_to(at, 0)
+  var carry = add_row(edit limbs[shift..at], other.limbs, factor)
+  while carry != 0 {
+    if at == limbs.size { limbs.push(0) }
+    carry = add_row(edit limbs[at..at + 1], [1], carry)
+    at += 1
+  }
+
+  trimmed(limbs)
+}
+
+// Returns `self - other * factor * base^shift`, and panics if that's negative.
+fn Natural.minus_row(take self, other: Natural, factor: Limb, shift: Size) -> Natural {
+  var limbs = take @limbs, at = shift + other.limbs.size
+  var borrow = subtract_row(edit limbs[shift..at], other.limbs, factor)
+  while borrow != 0 {
+    borrow = subtract_row(edit limbs[at..at + 1], [1], borrow)
+    at += 1
+  }
+
+  trimmed(limbs)
+}
+
+pub fn Natural.plus(take self, other: Natural) -> Natural { @plus_row(other, 1, 0) }
+
+// Panics if `other` is the larger.
+pub fn Natural.minus(take self, other: Natural) -> Natural { @minus_row(other, 1, 0) }
+
+// Returns `self + long * short` in self's memory. It makes one pass for each limb of `short`.
+pub fn Natural.plus_product(take self, long: Natural, short: Natural) -> Natural {
+  var total = self
+  for shift, factor in short.limbs { total = total.plus_row(long, factor, shift) }
+  total
+}
+
+// The value of the limbs from `start` up, of which there may be three.
+fn Natural.top(self, start: Size) -> i128 {
+  var top: i128 = 0
+  for at in reverse start..@limbs.size { top = top * base + @limbs[at] }
+  top
+}
+
+// Guesses the leading limb of `dividend / divisor` and its position, where the quotient is at least
+// 1. The guess is never too high, and it's seldom too low.
+fn guess_quotient(dividend: Natural, divisor: Natural) -> (Limb, Size) {
+  ignored = max(divisor.limbs.size - 2, 0)
+  rounded_up = divisor.top(ignored) + Int(ignored > 0)
+  shift = dividend.limbs.size - divisor.limbs.size
+  guess = dividend.top(ignored + shift) / rounded_up
+  if guess > 0 { return (u32(guess), shift) }
+  if shift == 0 { return (1, 0) }
+  (u32(dividend.top(ignored + shift - 1) / rounded_up), shift - 1)
+}
+
+// Returns the quotient and the remainder.
+pub fn Natural.divide(take self, divisor: Natural) -> (Natural, Natural) {
+  require not divisor.is_zero()
+
+  var quotient = zero, remainder = self
+  while not remainder.is_below(divisor) {
+    (factor, shift) = guess_quotient(remainder, divisor)
+    remainder = remainder.minus_row(divisor, factor, shift)
+    quotient = quotient.plus_row(one, factor, shift)
+  }
+
+  (quotient, remainder)
+}
+
+// Returns the square root, rounded down, by Newton's method from above.
+pub fn Natural.square_root(self) -> Natural {
+  if @is_zero() { return zero }
+
+  half = (@limbs.size - 1) / 2
+  var root = zero.plus_row(Natural(u64(@top(2 * half)).isqrt() + 1), 1, half)
+  loop {
+    next = @divide(root).0.plus(root).divide(Natural(2)).0
+    if not next.is_below(root) { return root }
+    root = next
+  }
+}
+
+// Returns none unless the text is one or more decimal digits.
+pub fn Natural.parse(digits: Str) -> Natural? {
+  if digits.is_empty() { return none }
+
+  var limbs = List<Limb>(), end = digits.size
+  while end > 0 {
+    start = max(end - limb_digits, 0)
+    limbs.push(u32(try digits.bytes[start..end].parse_digits(10)))
+    end = start
+  }
+
+  trimmed(limbs)
+}
+
+pub Natural is Shown {
+  fn text(self) -> Text {
+    top = @limbs.last() else return "0"
+    var text = "{top}"
+    for limb in reverse @limbs[..@limbs.size - 1] { text.add("{limb.zero_pad(limb_digits)}") }
+    text
+  }
+}
