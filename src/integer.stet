@@ -1,0 +1,79 @@
+// Whole numbers of any size, with a sign.
+import ./natural { Natural }
+
+// Zero is never negative, so `==` compares values.
+pub type Integer { pub readonly is_negative: Bool, pub readonly magnitude: Natural }
+  where not (is_negative and magnitude.is_zero())
+
+pub const zero: Integer = Integer(0)
+pub const one: Integer = Integer(1)
+
+fn signed(is_negative: Bool, take magnitude: Natural) -> Integer {
+  Integer { is_negative: is_negative and not magnitude.is_zero(), magnitude }
+}
+
+pub fn Integer.new(n: Int) -> Integer { signed(n < 0, Natural(u64(i128(n).abs()))) }
+
+// Returns none unless the text is one or more decimal digits.
+pub fn Integer.parse_digits(digits: Str) -> Integer? { signed(false, try Natural.parse(digits)) }
+
+pub fn Integer.is_zero(self) -> Bool { @magnitude.is_zero() }
+
+pub fn Integer.is_positive(self) -> Bool { not @is_negative and not @is_zero() }
+
+pub fn Integer.is_below(self, other: Integer) -> Bool {
+  if @is_negative != other.is_negative { return @is_negative }
+  if @is_negative { return other.magnitude.is_below(@magnitude) }
+  @magnitude.is_below(other.magnitude)
+}
+
+pub fn Integer.negated(take self) -> Integer { signed(not @is_negative, take @magnitude) }
+
+fn Integer.plus_signed(take self, is_negative: Bool, magnitude: Natural) -> Integer {
+  if @is_negative == is_negative { return signed(is_negative, @magnitude.plus(magnitude)) }
+  if @magnitude.is_below(magnitude) { return signed(is_negative, magnitude.minus(@magnitude)) }
+  signed(@is_negative, @magnitude.minus(magnitude))
+}
+
+pub fn Integer.plus(take self, other: Integer) -> Integer {
+  @plus_signed(other.is_negative, other.magnitude)
+}
+
+pub fn Integer.minus(take self, other: Integer) -> Integer {
+  @plus_signed(not other.is_negative, other.magnitude)
+}
+
+// Returns `self + long * short`. In the usual case, where the signs agree, it works in place.
+pub fn Integer.plus_product(take self, long: Integer, short: Integer) -> Integer {
+  is_negative = long.is_negative != short.is_negative
+  if @is_negative != is_negative { return @plus(long.times(short)) }
+  signed(is_negative, @magnitude.plus_product(long.magnitude, short.magnitude))
+}
+
+// It's quickest if `other` is the shorter.
+pub fn Integer.times(self, other: Integer) -> Integer {
+  signed(@is_negative != other.is_negative, natural.zero.plus_product(@magnitude, other.magnitude))
+}
+
+// Returns the quotient, rounded down, and the remainder, which is never negative.
+pub fn Integer.floor_divide(self, divisor: Integer) -> (Integer, Integer) {
+  require divisor.is_positive()
+
+  (whole, left) = @magnitude.divide(divisor.magnitude)
+  (quotient, remainder) = (signed(@is_negative, whole), signed(@is_negative, left))
+  if remainder.is_negative { return (quotient.minus(one), remainder.plus(divisor)) }
+  (quotient, remainder)
+}
+
+// Rounds down.
+pub fn Integer.square_root(self) -> Integer {
+  require not @is_negative
+
+  signed(false, @magnitude.square_root())
+}
+
+pub Integer is Shown {
+  fn text(self) -> Text {
+    if @is_negative { "-{@magnitude}" } else { @magnitude.text() }
+  }
+}
