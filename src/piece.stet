@@ -1,0 +1,13 @@
+import ./integer { Integer, one }
+
+// What a stream gives its reader at each step. It says that the stream's value is
+//
+//     (low + width / rest) / scale
+//
+// where `rest` is the value of the rest of the stream. That's more than 1, or infinite if the
+// stream has ended, so the value is between low / scale and (low + width) / scale.
+pub data Piece { low: Integer, width: Integer, scale: Integer }
+  where width.is_positive(), scale.is_positive()
+
+// Nearly every piece is an ordinary term, which says that the value is `term + 1 / rest`.
+pub fn Piece.term(take term: Integer) -> Piece { Piece { low: term, width: one, scale: one } }
