@@ -4,10 +4,29 @@ import ./integer { Integer, one, zero }
 
 pub data Fraction { numerator: Integer, denominator: Integer }
 
+pub type Operator = add | subtract | multiply | divide
+
 pub const infinity: Fraction = Fraction(one, zero)
 
 pub fn Fraction.new(take numerator: Integer, take denominator: Integer) -> Fraction {
   Fraction { numerator, denominator }
+}
+
+pub fn Fraction.combine(self, operator: Operator, other: Fraction) -> Fraction {
+  Fraction { numerator: a, denominator: b } = self
+  Fraction { numerator: c, denominator: d } = other
+  match operator {
+    :add => Fraction(a.times(d).plus(c.times(b)), b.times(d))
+    :subtract => Fraction(a.times(d).minus(c.times(b)), b.times(d))
+    :multiply => Fraction(a.times(c), b.times(d))
+    :divide => Fraction(a.times(d), b.times(c))
+  }
+}
+
+pub fn Fraction.floor(self) -> Integer {
+  require @denominator.is_positive()
+
+  @numerator.floor_divide(@denominator).0
 }
 
 pub Fraction is Shown {

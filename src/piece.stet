@@ -1,3 +1,4 @@
+import ./fraction { Fraction }
 import ./integer { Integer, one }
 
 // What a stream gives its reader at each step. It says that the stream's value is
@@ -11,3 +12,9 @@ pub data Piece { low: Integer, width: Integer, scale: Integer }
 
 // Nearly every piece is an ordinary term, which says that the value is `term + 1 / rest`.
 pub fn Piece.term(take term: Integer) -> Piece { Piece { low: term, width: one, scale: one } }
+
+// Solves the piece's equation for `rest`.
+pub fn Piece.rest_of(self, value: Fraction) -> Fraction {
+  above_low = value.numerator.times(@scale).minus(value.denominator.times(@low))
+  Fraction(value.denominator.times(@width), above_low)
+}

@@ -1,0 +1,106 @@
+// The algebra of Gosper's method. What's left of a sum, difference, product or quotient is always
+//
+//     (a x y + b x + c y + d) / (e x y + f x + g y + h)
+//
+// where x and y are what's left of the two inputs, each between 1 and infinity. In place of those
+// eight coefficients we keep the function's four corners, its values where x and y are each 1 or
+// infinite. They say the same, since anywhere else its numerator and denominator are the corners',
+// weighted by (x - 1)(y - 1), y - 1, x - 1 and 1. And they're what a decision needs, since no
+// weight is negative: if the denominators are positive, the value lies among the corners.
+import ./fraction { Fraction, Operator, infinity }
+import ./integer { Integer, one }
+import ./piece { Piece }
+
+pub type Side = left | right
+
+// Each field is named for the inputs that are 1 there. The others are infinite.
+pub data Corners { neither: Fraction, left: Fraction, right: Fraction, both: Fraction }
+
+pub type Verdict =
+  | certain(Integer)  // the next term
+  | depends_on(Side)
+  | depends_on_both
+
+pub fn Corners.new(operator: Operator) -> Corners {
+  unit = Fraction(one, one)
+  Corners {
+    neither: infinity.combine(operator, infinity),
+    left: unit.combine(operator, infinity),
+    right: infinity.combine(operator, unit),
+    both: unit.combine(operator, unit),
+  }
+}
+
+fn Corners.all(self, holds: fn(Fraction) -> Bool) -> Bool {
+  holds(@neither) and holds(@left) and holds(@right) and holds(@both)
+}
+
+pub fn Corners.is_bounded(self) -> Bool { @all(corner => corner.denominator.is_positive()) }
+
+pub fn Corners.is_infinite(self) -> Bool { @all(corner => corner.denominator.is_zero()) }
+
+pub fn Corners.verdict(self) -> Verdict {
+  if not @is_bounded() { return :depends_on_both }
+
+  (neither, left, right, both) = (@neither.floor(), @left.floor(), @right.floor(), @both.floor())
+  match (neither != left or right != both, neither != right or left != both) {
+    (false, false) => :certain(neither)
+    (true, false) => :depends_on(:left)
+    (false, true) => :depends_on(:right)
+    (true, true) => :depends_on_both
+  }
+}
+
+// Takes in a piece of one input, so that the function is now of the rest of that input.
+pub fn Corners.absorb(edit self, side: Side, piece: Piece) {
+  match side {
+    :left => {
+      move_ends(edit @neither, edit @left, piece)
+      move_ends(edit @right, edit @both, piece)
+    }
+    :right => {
+      move_ends(edit @neither, edit @right, piece)
+      move_ends(edit @left, edit @both, piece)
+    }
+  }
+}
+
+// Moves two corners that differ in one input to the two ends of that input's piece.
+fn move_ends(edit at_infinity: Fraction, edit at_one: Fraction, piece: Piece) {
+  substitute(edit at_infinity.numerator, edit at_one.numerator, piece)
+  substitute(edit at_infinity.denominator, edit at_one.denominator, piece)
+}
+
+fn substitute(edit at_infinity: Integer, edit at_one: Integer, piece: Piece) {
+  if piece.scale != one { at_one = at_one.times(piece.scale) }
+  at_one = at_one.plus_product(at_infinity, piece.low.minus(piece.scale))
+  at_infinity = at_one.plus_product(at_infinity, piece.width)
+  swap(edit at_infinity, edit at_one)
+}
+
+// Records that one input has ended, which means that its rest is infinite.
+pub fn Corners.end(edit self, side: Side) {
+  match side {
+    :left => (@left, @both) = (@neither, @right)
+    :right => (@right, @both) = (@neither, @left)
+  }
+}
+
+// Dividing by a negative number makes the denominators negative. This moves the sign upstairs.
+pub fn Corners.normalize_signs(edit self) {
+  if @all(corner => corner.denominator.is_negative) {
+    self = @map(corner => Fraction(corner.numerator.negated(), corner.denominator.negated()))
+  }
+}
+
+// Gives out a piece, so that the function is now what's left after it.
+pub fn Corners.emit(edit self, piece: Piece) { self = @map(corner => piece.rest_of(corner)) }
+
+fn Corners.map(self, change: fn(Fraction) -> Fraction) -> Corners {
+  Corners {
+    neither: change(@neither),
+    left: change(@left),
+    right: change(@right),
+    both: change(@both),
+  }
+}

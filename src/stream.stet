@@ -1,0 +1,89 @@
+// Numbers as lazy streams: a tree of Gosper's operations, with a source at each leaf.
+import ./corners { Corners, Side }
+import ./fraction { Operator }
+import ./integer { Integer }
+import ./piece { Piece }
+import ./source { Source }
+
+pub type Stream = source(Source) | operation(Box<Operation>)
+
+pub type Operation { corners: Corners, left: Input, right: Input, last_read: Side = :right }
+
+// Until an input has begun it could be anything, and the corners say nothing about the result.
+type Input { stream: Stream, has_begun: Bool = false }
+
+// How many more pieces may be read from endless sources. Finite ones are free, so that arithmetic
+// on fractions is never cut short.
+pub data Effort { reads_left: Size }
+
+pub type Stop = out_of_effort | division_by_zero
+
+pub fn Stream.combine(take self, operator: Operator, take other: Stream) -> Stream {
+  :operation(Box.of(Operation(self, operator, other)))
+}
+
+// A stream knows that it has ended as soon as it has given its last piece.
+fn Stream.has_ended(self) -> Bool {
+  match self {
+    :source(source) => source.has_ended()
+    :operation(operation) => operation.has_ended()
+  }
+}
+
+fn Stream.next_piece(edit self, edit effort: Effort) -> Piece {
+  match edit self {
+    :source(source) => {
+      if source.is_endless() {
+        if effort.reads_left == 0 { fail Stop.out_of_effort }
+        effort.reads_left -= 1
+      }
+
+      source.next_piece()
+    }
+    :operation(operation) => Piece.term(operation.next_term(edit effort))
+  }
+}
+
+pub fn Operation.new(take left: Stream, operator: Operator, take right: Stream) -> Operation {
+  Operation {
+    corners: Corners(operator),
+    left: Input { stream: left },
+    right: Input { stream: right },
+  }
+}
+
+pub fn Operation.has_ended(self) -> Bool { @corners.is_infinite() }
+
+// Reads the inputs until the next term is certain. If the effort runs out, nothing is lost, and a
+// later call carries on.
+pub fn Operation.next_term(edit self, edit effort: Effort) -> Integer {
+  require not @has_ended()
+
+  if not @left.has_begun { @read(:left, edit effort) }
+  if not @right.has_begun { @read(:right, edit effort) }
+  loop {
+    match @corners.verdict() {
+      :certain(term) => {
+        @corners.emit(Piece.term(term))
+        return term
+      }
+      :depends_on(side) => @read(side, edit effort)
+      :depends_on_both => @read(@next_turn(), edit effort)
+    }
+  }
+}
+
+fn Operation.next_turn(self) -> Side {
+  if @left.stream.has_ended() { return :right }
+  if @right.stream.has_ended() or @last_read is :right { :left } else { :right }
+}
+
+fn Operation.read(edit self, side: Side, edit effort: Effort) {
+  edit input = if side is :left { @left } else { @right }
+  @corners.absorb(side, input.stream.next_piece(edit effort))
+  input.has_begun = true
+  if input.stream.has_ended() { @corners.end(side) }
+  if @corners.is_infinite() { fail Stop.division_by_zero }
+  @corners.normalize_signs()
+  @last_read = side
+}

@@ -1,0 +1,55 @@
+import ./fraction { Fraction }
+
+fn over(numerator: Int, denominator: Int) -> Stream {
+  :source(:rational(Fraction(Integer(numerator), Integer(denominator))))
+}
+
+fn root(n: Int) -> Stream {
+  :source(Source.square_root(Fraction(Integer(n), Integer(1))))
+}
+
+fn terms(take left: Stream, operator: Operator, take right: Stream, reads: Size = 500) -> Text {
+  var operation = Operation(left, operator, right), found = List<Text>()
+  var effort = Effort { reads_left: reads }
+  while found.size < 10 and not operation.has_ended() {
+    found.push("{operation.next_term(edit effort)}")
+  }
+
+  found.join(" ")
+}
+
+test "arithmetic on fractions ends, and takes no effort" {
+  expect terms(over(1, 2), :add, over(1, 3), reads: 0) == "0 1 5"
+  expect terms(over(1, 3), :subtract, over(1, 2), reads: 0) == "-1 1 5"
+  expect terms(over(13, 8), :multiply, over(8, 13), reads: 0) == "1"
+  expect terms(over(-13, 11), :divide, over(-1, 2), reads: 0) == "2 2 1 3"
+}
+
+test "irrational results have their published terms" {
+  expect terms(root(2), :add, root(3)) == "3 6 1 5 7 1 1 4 1 38"
+  expect terms(root(2), :multiply, root(3)) == "2 2 4 2 4 2 4 2 4 2"
+  expect terms(:source(:pi(0)), :divide, over(1, 1)) == "3 7 15 1 292 1 1 1 2 1"
+}
+
+test "an input is read only until the term is certain" {
+  // sqrt(2) + 1/2 is in 1.5 to 2.5 after one read, 1.83 to 2 after two, and 1.9 to 1.93 after
+  // three.
+  var sum = Operation(root(2), :add, over(1, 2)), effort = Effort { reads_left: 10 }
+  expect sum.next_term(edit effort) == Integer(1)
+  expect effort.reads_left == 7
+}
+
+test "zero times an endless stream ends" {
+  expect terms(over(0, 1), :multiply, root(2)) == "0"
+  expect terms(over(0, 1), :divide, root(2)) == "0"
+}
+
+test "dividing by zero is refused, wherever it's hidden" {
+  nothing = over(2, 7).combine(:subtract, over(2, 7))
+  expect terms(each(over(0, 1), over(1, 1), root(2)), :divide, nothing) fails :division_by_zero
+  expect terms(over(0, 1), :multiply, over(1, 1).combine(:divide, nothing)) fails :division_by_zero
+}
+
+test "a term that never settles uses up the effort" {
+  expect terms(root(2), each(:subtract, :multiply, :divide), root(2)) fails :out_of_effort
+}
