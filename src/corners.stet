@@ -51,6 +51,15 @@ pub fn Corners.verdict(self) -> Verdict {
   }
 }
 
+// Returns the whole number that the value is within a millionth of, if the corners show one.
+pub fn Corners.nearby_whole(self) -> Integer? {
+  if not @is_bounded() { return none }
+
+  nearest = @neither.combine(:add, Fraction(one, Integer(2))).floor()
+  piece = Piece.around(nearest)
+  if @all(corner => piece.contains(corner)) { nearest } else { none }
+}
+
 // Takes in a piece of one input, so that the function is now of the rest of that input.
 pub fn Corners.absorb(edit self, side: Side, piece: Piece) {
   match side {

@@ -13,8 +13,20 @@ pub data Piece { low: Integer, width: Integer, scale: Integer }
 // Nearly every piece is an ordinary term, which says that the value is `term + 1 / rest`.
 pub fn Piece.term(take term: Integer) -> Piece { Piece { low: term, width: one, scale: one } }
 
+// Says that the value is within a millionth of a whole number, on either side.
+pub fn Piece.around(whole: Integer) -> Piece {
+  scale = Integer(1_000_000)
+  Piece { low: whole.times(scale).minus(one), width: Integer(2), scale }
+}
+
 // Solves the piece's equation for `rest`.
 pub fn Piece.rest_of(self, value: Fraction) -> Fraction {
   above_low = value.numerator.times(@scale).minus(value.denominator.times(@low))
   Fraction(value.denominator.times(@width), above_low)
+}
+
+// The low end is in the piece's range and the high end isn't, as with any term.
+pub fn Piece.contains(self, value: Fraction) -> Bool {
+  rest = @rest_of(value)
+  not rest.denominator.is_negative and rest.denominator.is_below(rest.numerator)
 }

@@ -40,7 +40,7 @@ fn Stream.next_piece(edit self, edit effort: Effort) -> Piece {
 
       source.next_piece()
     }
-    :operation(operation) => Piece.term(operation.next_term(edit effort))
+    :operation(operation) => operation.next_piece(edit effort)
   }
 }
 
@@ -57,20 +57,41 @@ pub fn Operation.has_ended(self) -> Bool { @corners.is_infinite() }
 // Reads the inputs until the next term is certain. If the effort runs out, nothing is lost, and a
 // later call carries on.
 pub fn Operation.next_term(edit self, edit effort: Effort) -> Integer {
+  loop {
+    if @step(edit effort) is some(term) { return term }
+  }
+}
+
+// sqrt(2) * sqrt(2) never learns whether its first term is 1 or 2. That mustn't hold up an
+// operation that reads it, whose own terms may not depend on which. So it says "very nearly 2" in
+// place of a term, and goes on to narrow that down in the same way.
+fn Operation.next_piece(edit self, edit effort: Effort) -> Piece {
+  loop {
+    if @step(edit effort) is some(term) { return Piece.term(term) }
+    if @corners.nearby_whole() is some(whole) and @corners.verdict() is not :certain(_) {
+      piece = Piece.around(whole)
+      @corners.emit(piece)
+      return piece
+    }
+  }
+}
+
+// Gives out the next term if it's certain, and otherwise reads one piece that it depends on.
+fn Operation.step(edit self, edit effort: Effort) -> Integer? {
   require not @has_ended()
 
   if not @left.has_begun { @read(:left, edit effort) }
   if not @right.has_begun { @read(:right, edit effort) }
-  loop {
-    match @corners.verdict() {
-      :certain(term) => {
-        @corners.emit(Piece.term(term))
-        return term
-      }
-      :depends_on(side) => @read(side, edit effort)
-      :depends_on_both => @read(@next_turn(), edit effort)
+  match @corners.verdict() {
+    :certain(term) => {
+      @corners.emit(Piece.term(term))
+      return term
     }
+    :depends_on(side) => @read(side, edit effort)
+    :depends_on_both => @read(@next_turn(), edit effort)
   }
+
+  none
 }
 
 fn Operation.next_turn(self) -> Side {

@@ -53,3 +53,25 @@ test "dividing by zero is refused, wherever it's hidden" {
 test "a term that never settles uses up the effort" {
   expect terms(root(2), each(:subtract, :multiply, :divide), root(2)) fails :out_of_effort
 }
+
+test "an operation that never settles doesn't hold up the one that reads it" {
+  two = root(2).combine(:multiply, root(2))
+  nothing = root(5).combine(:subtract, root(5))
+  expect terms(two, :multiply, root(3)) == "3 2 6 2 6 2 6 2 6 2"
+  expect terms(root(3), :add, nothing.combine(:divide, two)) == "1 1 2 1 2 1 2 1 2 1"
+}
+
+test "unsettled operations can be nested without the effort multiplying" {
+  var unit = over(1, 1)
+  for _ in 0..10 {
+    unit = unit.combine(:multiply, root(2).combine(:divide, root(2)))
+  }
+
+  expect terms(unit, :multiply, root(2), reads: 5000) == "1 2 2 2 2 2 2 2 2 2"
+}
+
+test "nothing comes of dividing by what can't be told from zero" {
+  nothing = root(2).combine(:subtract, root(2))
+  expect terms(over(0, 1), :divide, nothing) fails :out_of_effort
+  expect terms(over(1, 1), :divide, over(1, 1).combine(:divide, nothing)) fails :out_of_effort
+}
