@@ -60,6 +60,13 @@ pub fn Corners.nearby_whole(self) -> Integer? {
   if @all(corner => piece.contains(corner)) { nearest } else { none }
 }
 
+// Returns the lowest corner and the highest.
+pub fn Corners.extremes(self) -> (Fraction, Fraction) {
+  require @is_bounded()
+
+  (@neither.min(@left).min(@right).min(@both), @neither.max(@left).max(@right).max(@both))
+}
+
 // Takes in a piece of one input, so that the function is now of the rest of that input.
 pub fn Corners.absorb(edit self, side: Side, piece: Piece) {
   match side {
@@ -105,7 +112,7 @@ pub fn Corners.normalize_signs(edit self) {
 // Gives out a piece, so that the function is now what's left after it.
 pub fn Corners.emit(edit self, piece: Piece) { self = @map(corner => piece.rest_of(corner)) }
 
-fn Corners.map(self, change: fn(Fraction) -> Fraction) -> Corners {
+pub fn Corners.map(self, change: fn(Fraction) -> Fraction) -> Corners {
   Corners {
     neither: change(@neither),
     left: change(@left),

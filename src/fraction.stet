@@ -23,6 +23,20 @@ pub fn Fraction.combine(self, operator: Operator, other: Fraction) -> Fraction {
   }
 }
 
+fn Fraction.is_below(self, other: Fraction) -> Bool {
+  require @denominator.is_positive(), other.denominator.is_positive()
+
+  @numerator.times(other.denominator).is_below(other.numerator.times(@denominator))
+}
+
+pub fn Fraction.min(self, other: Fraction) -> Fraction {
+  if @is_below(other) { self } else { other }
+}
+
+pub fn Fraction.max(self, other: Fraction) -> Fraction {
+  if @is_below(other) { other } else { self }
+}
+
 pub fn Fraction.floor(self) -> Integer {
   require @denominator.is_positive()
 

@@ -16,7 +16,9 @@ fn limb_of(limb: DrawnLimb) -> Limb {
   }
 }
 
-fn reference(n: Natural) -> big.Nat { big.Nat.parse_decimal("{n}") else panic("it prints digits") }
+fn reference(n: Natural) -> big.Nat {
+  big.Nat.parse_decimal("{n}", max_digits: 100_000) else panic("it prints digits")
+}
 
 fn check_arithmetic(a: Natural, b: Natural) {
   (x, y) = (reference(a), reference(b))

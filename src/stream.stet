@@ -22,6 +22,13 @@ pub fn Stream.combine(take self, operator: Operator, take other: Stream) -> Stre
   :operation(Box.of(Operation(self, operator, other)))
 }
 
+pub fn Stream.endless_sources(self) -> Size {
+  match self {
+    :source(source) => Int(source.is_endless())
+    :operation(inner) => inner.left.stream.endless_sources() + inner.right.stream.endless_sources()
+  }
+}
+
 // A stream knows that it has ended as soon as it has given its last piece.
 fn Stream.has_ended(self) -> Bool {
   match self {
@@ -53,6 +60,10 @@ pub fn Operation.new(take left: Stream, operator: Operator, take right: Stream) 
 }
 
 pub fn Operation.has_ended(self) -> Bool { @corners.is_infinite() }
+
+pub fn Operation.known_corners(self) -> read Corners? {
+  if @left.has_begun and @right.has_begun { @corners } else { none }
+}
 
 // Reads the inputs until the next term is certain. If the effort runs out, nothing is lost, and a
 // later call carries on.
