@@ -17,6 +17,10 @@ pub fn Integer.new(n: Int) -> Integer { signed(n < 0, Natural(u64(i128(n).abs())
 // Returns none unless the text is one or more decimal digits.
 pub fn Integer.parse_digits(digits: Str) -> Integer? { signed(false, try Natural.parse(digits)) }
 
+pub fn power_of_ten(exponent: Size) -> Integer {
+  Integer.parse_digits("1" + "0".repeat(exponent)) else panic("those are digits")
+}
+
 pub fn Integer.is_zero(self) -> Bool { @magnitude.is_zero() }
 
 pub fn Integer.is_positive(self) -> Bool { not @is_negative and not @is_zero() }

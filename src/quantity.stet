@@ -63,6 +63,10 @@ pub fn Quantity.combine(take self, operator: Operator, take other: Quantity) -> 
   Quantity { amount: @amount.combine(operator, other.amount), dimension }
 }
 
+pub fn Quantity.negated(take self) -> Quantity {
+  Quantity { amount: @amount.combine(:multiply, Quantity.whole(-1).amount), dimension: @dimension }
+}
+
 // Adds or multiplies many parts in a balanced tree. In a chain, every piece of the first part would
 // pass through an operation for each of the others, and a long one would overflow the stack.
 pub fn combine_all(operator: Operator, take parts: List<Quantity>) -> Quantity {
@@ -97,6 +101,7 @@ fn exact_value(take amount: Stream) -> Fraction {
 
 // The distance between opposite corners of a box with these sides.
 pub fn diagonal(sides: [Quantity]) -> Quantity {
+  for side in sides { check_dimensions(sides[0].dimension, side.dimension) }
   combine_all(:add, sides.map(side => side.combine(:multiply, side))).square_root()
 }
 

@@ -1,0 +1,136 @@
+// Reads a distance or a unit, such as "2 * (3.5 km + 40 bathtub diagonals)".
+//
+//     sum     = product { ("+" | "-") product }
+//     product = factor { ("*" | "/") factor | unit }
+//     factor  = "-" factor | number | unit | "pi" | "(" sum ")"
+//             | "sqrt(" sum ")" | "diagonal(" sum { "," sum } ")"
+//
+// A unit with no operator multiplies all that's before it, so "1/2 km" is half a kilometer.
+import scan { Scanner }
+import ./fraction { Fraction, Operator }
+import ./integer { Integer }
+import ./quantity { Mistake, Quantity }
+import ./units { Unit }
+
+const digits = ascii_set("0123456789")
+const letters = ascii_set_where(c => c is 'a'..='z' | 'A'..='Z')
+
+pub fn parse(text: Str) -> Quantity fails scan.ParseError {
+  var input = scan.new(text)
+  total = parse_sum(edit input) catch TooDeep {} { fail input.error("this is nested too deeply") }
+  if input.skip_to_token() is not none { fail input.error("expected +, -, * or /") }
+  total
+}
+
+fn length_of(unit: Unit) -> Quantity {
+  if unit is :meter { return Quantity.meter() }
+  parse(unit.definition) catch _ { panic("the catalogue's definitions are valid") }
+}
+
+fn parse_sum(edit input: Scanner) -> Quantity {
+  var added: List<Quantity> = [parse_product(edit input)], subtracted = List<Quantity>()
+  while input.skip_to_token() is some('+' | '-') {
+    at = input.offset()
+    is_added = input.next() == '+'
+    part = parse_product(edit input)
+    blame(input, at, () => quantity.check_dimensions(added[0].dimension, part.dimension))
+    if is_added { added.push(part) } else { subtracted.push(part) }
+  }
+
+  gather(added, :add, subtracted, :subtract)
+}
+
+fn parse_product(edit input: Scanner) -> Quantity {
+  var factors: List<Quantity> = [parse_factor(edit input)], divisors = List<Quantity>()
+  loop {
+    if input.eat_token("*") {
+      factors.push(parse_factor(edit input))
+    } else if input.eat_token("/") {
+      divisors.push(parse_factor(edit input))
+    } else if input.skip_to_token() is some(next) and letters.has(next) {
+      factors.push(parse_unit(edit input))
+    } else {
+      return gather(factors, :multiply, divisors, :divide)
+    }
+  }
+}
+
+// Builds a - b + c - d as (a + c) - (b + d), and likewise for a product.
+fn gather(
+  take parts: List<Quantity>,
+  operator: Operator,
+  take opposed: List<Quantity>,
+  inverse: Operator,
+) -> Quantity {
+  {
+    total = quantity.combine_all(operator, parts)
+    if opposed.is_empty() { return total }
+    total.combine(inverse, quantity.combine_all(operator, opposed))
+  } catch _ {
+    panic("a sum's dimensions are checked as it's read")
+  }
+}
+
+fn parse_factor(edit input: Scanner) -> Quantity {
+  max_depth 200
+
+  next = input.skip_to_token()
+  at = input.offset()
+  if input.eat("-") { return parse_factor(edit input).negated() }
+  if input.eat_keyword("pi", letters) { return Quantity.number(:pi(0)) }
+  if input.eat_keyword("sqrt", letters) {
+    square = parse_group(edit input)
+    return blame(input, at, () => square.square_root())
+  }
+
+  if input.eat_keyword("diagonal", letters) {
+    input.expect_token("(")
+    var sides: List<Quantity> = [parse_sum(edit input)]
+    while input.eat_token(",") { sides.push(parse_sum(edit input)) }
+    input.expect_token(")")
+    return blame(input, at, () => quantity.diagonal(sides))
+  }
+
+  match next {
+    some('(') => parse_group(edit input)
+    some('0'..='9' | '.') => parse_number(edit input)
+    some(c) if letters.has(c) => parse_unit(edit input)
+    else => fail input.error("expected a number or a unit")
+  }
+}
+
+fn parse_group(edit input: Scanner) -> Quantity {
+  input.expect_token("(")
+  inner = parse_sum(edit input)
+  input.expect_token(")")
+  inner
+}
+
+fn parse_number(edit input: Scanner) -> Quantity {
+  at = input.offset()
+  whole = input.eat_while(digits)
+  decimals = if input.eat(".") { input.eat_while(digits) } else { "" }
+  numerator =
+    Integer.parse_digits(whole + decimals) else fail input.error_at(at, "expected a digit")
+  Quantity.number(:rational(Fraction(numerator, integer.power_of_ten(decimals.size))))
+}
+
+fn parse_unit(edit input: Scanner) -> Quantity {
+  at = input.offset()
+  word = input.eat_while(letters)
+  if word is "pi" | "sqrt" | "diagonal" { fail input.error_at(at, "expected * before {word}") }
+
+  while input.rest.bytes is [' ' | '-' | '_', next, ..] and letters.has(next) {
+    _ = input.next()
+    input.skip_while(letters)
+  }
+
+  name = input.text_since(at)
+  unit = units.find(name) else fail input.error_at(at, "no unit is called \"{name}\" (see --units)")
+  length_of(unit)
+}
+
+// Points to a place in the text if `work` finds a mistake.
+fn blame<T>(input: Scanner, at: Size, work: fn() -> T fails Mistake) -> T {
+  work() catch mistake { fail input.error_at(at, mistake.message()) }
+}
