@@ -1,7 +1,7 @@
 // An answer as it unfolds: its terms, their fractions, and what's known if a term won't settle.
 import ./convergents { Convergents }
 import ./fraction { Fraction }
-import ./integer { Integer, one }
+import ./integer { Integer }
 import ./stream { Effort, Operation, Stream }
 
 pub type Expansion {
@@ -44,6 +44,6 @@ pub fn Expansion.interval(self) -> Interval? {
   if not ends.is_bounded() { return none }
 
   (low, high) = ends.extremes()
-  suspect = rest.nearby_whole().map(whole => @convergents.followed_by(Fraction(whole, one)))
+  suspect = rest.nearby_whole().map(whole => @convergents.followed_by(Fraction.whole(whole)))
   Interval { low, high, suspect }
 }

@@ -136,7 +136,7 @@ fn check_expansion(dividend: Formula, divisor: Formula, effort: u32) -> Bool {
     }
 
     // The term is the true one.
-    excess = rest.minus(exact_of(Fraction(term, one)))
+    excess = rest.minus(exact_of(Fraction.whole(term)))
     expect excess.sign() >= 0 and excess.minus(exact(1, 0, 1)).sign() < 0
     check_interval(expansion, answer)
 
@@ -182,5 +182,5 @@ test "every small formula agrees with exact algebra" {
 test "an irrational divided by itself is suspected of being 1" {
   var expansion = Expansion(Formula.root(1).stream(), Formula.root(1).stream())
   expect expansion.next_term(20) fails :out_of_effort
-  expect expansion.interval()?.suspect == Fraction(one, one)
+  expect expansion.interval()?.suspect == Fraction.whole(Integer(1))
 }

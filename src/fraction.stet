@@ -12,6 +12,8 @@ pub fn Fraction.new(take numerator: Integer, take denominator: Integer) -> Fract
   Fraction { numerator, denominator }
 }
 
+pub fn Fraction.whole(take n: Integer) -> Fraction { Fraction(n, one) }
+
 pub fn Fraction.combine(self, operator: Operator, other: Fraction) -> Fraction {
   Fraction { numerator: a, denominator: b } = self
   Fraction { numerator: c, denominator: d } = other

@@ -35,7 +35,10 @@ pub fn Integer.negated(take self) -> Integer { signed(not @is_negative, take @ma
 
 fn Integer.plus_signed(take self, is_negative: Bool, magnitude: Natural) -> Integer {
   if @is_negative == is_negative { return signed(is_negative, @magnitude.plus(magnitude)) }
-  if @magnitude.is_below(magnitude) { return signed(is_negative, magnitude.minus(@magnitude)) }
+  if @magnitude.is_below(magnitude) {
+    return signed(is_negative, (copy magnitude).minus(@magnitude))
+  }
+
   signed(@is_negative, @magnitude.minus(magnitude))
 }
 

@@ -143,7 +143,7 @@ pub fn Natural.square_root(self) -> Natural {
   half = (@limbs.size - 1) / 2
   var root = zero.plus_row(Natural(u64(@top(2 * half)).isqrt() + 1), 1, half)
   loop {
-    next = @divide(root).0.plus(root).divide(Natural(2)).0
+    next = (copy self).divide(root).0.plus(root).divide(Natural(2)).0
     if not next.is_below(root) { return root }
     root = next
   }

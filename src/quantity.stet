@@ -1,7 +1,7 @@
 // A number together with what it measures.
 import ./expansion { Expansion }
 import ./fraction { Fraction, Operator }
-import ./integer { one }
+import ./integer { Integer }
 import ./source { Source }
 import ./stream { Stream }
 
@@ -40,9 +40,7 @@ pub fn Quantity.number(take source: Source) -> Quantity {
   Quantity { amount: :source(source), dimension: 0 }
 }
 
-pub fn Quantity.whole(n: Int) -> Quantity {
-  Quantity.number(:rational(Fraction(integer.Integer(n), one)))
-}
+pub fn Quantity.whole(n: Int) -> Quantity { Quantity.number(:rational(Fraction.whole(Integer(n)))) }
 
 pub fn Quantity.meter() -> Quantity { Quantity { ..Quantity.whole(1), dimension: 1 } }
 
