@@ -3,22 +3,22 @@ import cli
 import io
 import ./expansion { Expansion }
 import ./expression
-import ./integer { Integer }
 import ./quantity { Mistake, Quantity }
-import ./report { Ending }
+import ./report { Ending, Question, Style }
 
 // Converts a distance into an absurd unit, in ever more pedantic fractions.
 //
 // DISTANCE and UNIT are expressions, made of numbers, units, + - * /, parentheses,
-// pi, sqrt(x) and diagonal(x, y, ...). The unit is giraffes unless you give one:
-//
-//   giraffes "2 * (12 km + 300 ft)" "bathtub diagonals"
+// pi, sqrt(x) and diagonal(x, y, ...). The unit is giraffes unless you give one, as in
+// giraffes "2 * (12 km + 300 ft)" "bathtub diagonals"
 data Options {
-  distance: Text,
+  distance: Text?,
   unit: Text = "giraffes",
   terms: TermCount?,   // stop after N terms (default: 12, or all if the inputs are rational)
   effort: u32 = 1000,  // give up on a term after N reads for each endless input
-}
+  plain: Bool,         // print bare terms and fractions, for other programs to read
+  units: Bool,         // list the units
+} where units == (distance is none), "give either a DISTANCE, such as \"12 km\", or --units"
 
 type TermCount = Int where it >= 1, "has to be at least 1"
 
@@ -38,19 +38,16 @@ table Exit     | code: u8 {
 
 type BadQuestion { message: Text }
 
-fn read_quantity(text: Str) -> Quantity {
-  line = text.words().list().join(" ")
+fn single_spaced(text: Str) -> Text { text.words().list().join(" ") }
+
+fn read_quantity(line: Str) -> Quantity {
   expression.parse(line) catch e {
     fail BadQuestion { message: "{e.message}\n  {line}\n  {"^".pad_start(e.column)}" }
   }
 }
 
-// Passes each term to `show` as soon as it's certain.
-fn unfold(
-  edit expansion: Expansion,
-  options: Options,
-  show: fn(Integer, Expansion) fails io.Error,
-) -> Ending {
+// Prints each term as soon as it's certain.
+fn unfold(edit expansion: Expansion, options: Options, style: Style) -> Ending {
   limit: Int? = options.terms else if expansion.is_finite() { none } else { default_endless_terms }
   while not expansion.is_exact() {
     if expansion.convergents.term_count == limit { return :enough_terms }
@@ -61,19 +58,25 @@ fn unfold(
       }
     }
 
-    show(term, expansion)
+    io.write_stdout(style.term_line(term, expansion))
   }
 
   :exact
 }
 
-fn convert(options: Options) -> Exit {
-  var expansion = read_quantity(options.distance).measured_in(read_quantity(options.unit))
-  ending = unfold(edit expansion, options, (term, so_far) => {
-    io.write_stdout(report.plain_term(term, so_far.convergents))
-  })
+fn run(options: Options) -> Exit {
+  distance = options.distance else {
+    io.write_stdout(report.catalogue())
+    return :answered
+  }
 
-  io.write_stdout(report.plain_ending(ending))
+  question = Question { distance: single_spaced(distance), unit: single_spaced(options.unit) }
+  var expansion = read_quantity(question.distance).measured_in(read_quantity(question.unit))
+  style: Style = if options.plain { :plain } else { :pedantic(question) }
+
+  io.write_stdout(style.opening())
+  ending = unfold(edit expansion, options, style)
+  io.write_stdout(style.closing(ending, expansion.convergents))
   if ending is :unsettled(_) { :unsettled } else { :answered }
 }
 
@@ -84,7 +87,7 @@ fn complain(exit: Exit, message: Str) -> Exit {
 
 fn main() -> u8 {
   options = cli.read<Options>("giraffes") catch e { return cli.report(e) }
-  exit = convert(options) catch e {
+  exit = run(options) catch e {
     match e {
       BadQuestion(bad) => complain(:bad_question, bad.message)
       Mistake(mistake) => complain(:bad_question, mistake.message())

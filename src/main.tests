@@ -13,20 +13,21 @@ fn refused(message: Str) -> CommandResult {
 
 test "each term comes with its fraction, and the last line says how it ended" with scenarios {
   with_tool(() => {
-    expect run_command("'12 km'")
+    expect run_command("--plain '12 km'")
       == printed(["2181 2181/1", "1 2182/1", "4 10909/5", "2 24000/11", "exact"])
-    expect run_command("-n 3 'pizza crust' foot")
+    expect run_command("--plain -n 3 'pizza crust' foot")
       == printed(["3 3/1", "7 22/7", "15 333/106", "more"])
-    expect run_command("-n 1 '-11 m'") == printed(["-2 -2/1", "exact"])
-    expect run_command("-e 1 'sqrt(2)' 'sqrt(2)'") == printed(["between 1/2 2/1"], exit_code: 3)
-    expect run_command("-e 20 1 'pi - pi'") == printed(["unbounded"], exit_code: 3)
+    expect run_command("--plain -n 1 '-11 m'") == printed(["-2 -2/1", "exact"])
+    expect run_command("--plain -e 1 'sqrt(2)' 'sqrt(2)'")
+      == printed(["between 1/2 2/1"], exit_code: 3)
+    expect run_command("--plain -e 20 1 'pi - pi'") == printed(["unbounded"], exit_code: 3)
   })
 }
 
 test "a rational answer runs to its end, and an endless one stops at 12 terms" with scenarios {
   with_tool(() => {
-    expect run_command("-e 0 832040 514229").stdout.ends_with("\n2 832040/514229\nexact\n")
-    expect run_command("golden-banana banana").stdout.ends_with("\n1 233/144\nmore\n")
+    expect run_command("--plain -e 0 832040 514229").stdout.ends_with("\n2 832040/514229\nexact\n")
+    expect run_command("--plain golden-banana banana").stdout.ends_with("\n1 233/144\nmore\n")
   })
 }
 
@@ -35,7 +36,7 @@ test "a bad question gets no terms" with scenarios {
     expect run_command("'12  km + 3 yaks'")
       == refused("no unit is called \"yaks\" (see --units)\n  12 km + 3 yaks\n            ^")
     expect run_command("12") == refused("a plain number and a length don't mix")
-    expect run_command("12km '1 ft - 12 in'") == refused("can't divide by zero")
+    expect run_command("--plain 12km '1 ft - 12 in'") == refused("can't divide by zero")
     expect run_command("12km -n 0").exit_code == 2
     expect run_command("").exit_code == 2
   })
@@ -46,5 +47,51 @@ test "a reader that goes away ends the tool with 141" with scenarios {
     process = start_command("12km")
     process.close_output()
     expect process.wait_for_exit(1m) == 141
+  })
+}
+
+test "a rational answer is argued down to an exact one" with scenarios {
+  with_tool(() => {
+    expect run_command("'12 km'") == printed([
+      "How many giraffes is 12 km?",
+      "",
+      "  1. [2181]            Roughly speaking, more than 2181",
+      "  2. [1]                           Well, less than 2182",
+      "  3. [4]                 Well, actually, more than 2181 4/5",
+      "  4. [2]                     To be fair, exactly 2181 9/11",
+      "",
+      "It is exactly 2181 9/11 giraffes. I have, regrettably, nothing to add.",
+    ])
+  })
+}
+
+test "the remarks outlast any number of terms" with scenarios {
+  with_tool(() => {
+    output = run_command("-n 20 '1 + sqrt(5)' 2").stdout
+    expect output.contains(" 20. [1]                       Moreover, less than 1 4181/6765\n")
+    expect output.contains("Call it 1 4181/6765 times (2), if you must.")
+  })
+}
+
+test "an unsettled term is reported with what's been proved" with scenarios {
+  with_tool(() => {
+    expect run_command("-e 100 'sqrt(2) m * sqrt(2) / 2' m") == printed(
+      [
+        "How many meters is sqrt(2) m * sqrt(2) / 2?",
+        "",
+        "Term 1 refuses to settle, and I have run out of --effort.",
+        "I can prove that it's 1 meter, give or take 10^-61. I won't speculate further.",
+      ],
+      exit_code: 3,
+    )
+    expect run_command("-e 1 'sqrt(2)' 'sqrt(2)'").stdout.contains("between 1/2 and 2 times")
+    expect run_command("-e 20 1 'pi - pi'").stdout.contains("Either you are dividing by zero")
+  })
+}
+
+test "the catalogue is listed" with scenarios {
+  with_tool(() => {
+    expect run_command("--units").stdout.contains("\nfoot (ft)          12 in\n")
+    expect run_command("--units 12km").exit_code == 2
   })
 }

@@ -1,17 +1,146 @@
 // What the command prints about an answer.
 import ./convergents { Convergents }
-import ./expansion { Interval }
+import ./expansion { Expansion, Interval }
+import ./fraction { Fraction }
 import ./integer { Integer }
+import ./units { Unit }
+
+pub type Style = plain | pedantic(Question)
+
+// The two expressions, as the user wrote them.
+pub data Question { distance: Text, unit: Text }
 
 pub type Ending = exact | enough_terms | unsettled(Interval?)
 
-pub fn plain_term(term: Integer, so_far: Convergents) -> Text { "{term} {so_far.latest}\n" }
+pub fn Style.opening(self) -> Text {
+  match self {
+    :plain => ""
+    :pedantic(question) => "How many {question.unit_name()} is {question.distance}?\n\n"
+  }
+}
 
-pub fn plain_ending(ending: Ending) -> Text {
+pub fn Style.term_line(self, term: Integer, so_far: Expansion) -> Text {
+  match self {
+    :plain => "{term} {so_far.convergents.latest}\n"
+    :pedantic(_) => pedantic_line(term, so_far)
+  }
+}
+
+pub fn Style.closing(self, ending: Ending, found: Convergents) -> Text {
+  match self {
+    :plain => plain_closing(ending)
+    :pedantic(question) => {
+      gap = if found.term_count > 0 { "\n" } else { "" }
+      "{gap}{question.closing(ending, found).join("\n")}\n"
+    }
+  }
+}
+
+fn plain_closing(ending: Ending) -> Text {
   match ending {
     :exact => "exact\n"
     :enough_terms => "more\n"
     :unsettled(some(interval)) => "between {interval.low} {interval.high}\n"
     :unsettled(none) => "unbounded\n"
   }
+}
+
+const first_remarks: List<Text> = [
+  "Roughly speaking,",
+  "Well,",
+  "Well, actually,",
+  "To be fair,",
+  "Strictly speaking,",
+  "If we're being honest,",
+  "I hate to quibble, but",
+  "For insurance purposes,",
+  "Per my last fraction,",
+  "Please sit back down:",
+  "The door is locked:",
+  "As the zoo's lawyers know,",
+]
+
+const later_remarks: List<Text> = ["Furthermore,", "And yet,", "Moreover,", "That said,", "Also,"]
+
+fn remark(index: Size) -> Text {
+  first_remarks.get(index) else later_remarks[(index - first_remarks.size) % later_remarks.size]
+}
+
+fn pedantic_line(term: Integer, so_far: Expansion) -> Text {
+  found = so_far.convergents
+  side = if so_far.is_exact() {
+    "exactly"
+  } else if found.is_too_low() {
+    "more than"
+  } else {
+    "less than"
+  }
+
+  number = "{found.term_count}.".pad_start(4)
+  bracketed = "[{term}]".pad_end(8)
+  "{number} {bracketed} {remark(found.term_count - 1).pad_start(26)} {side} {mixed(found.latest)}\n"
+}
+
+fn Question.closing(self, ending: Ending, found: Convergents) -> List<Text> {
+  gave_up = "Term {found.term_count + 1} refuses to settle, and I have run out of --effort."
+  match ending {
+    :exact => ["It is exactly {@amount(found.latest)}. I have, regrettably, nothing to add."]
+    :enough_terms => ["Call it {@amount(found.latest)}, if you must. I could go on (--terms)."]
+    :unsettled(some(interval)) => [gave_up, @describe(interval)]
+    :unsettled(none) => [
+      gave_up,
+      "I can prove no bounds. Either you are dividing by zero, or I need more.",
+    ]
+  }
+}
+
+// An interval around a suspect can have ends with hundreds of digits, so it's rounded outward.
+fn Question.describe(self, interval: Interval) -> Text {
+  suspect = interval.suspect
+    else return "I can prove that it's between {mixed(interval.low)} and {@amount(interval.high)}."
+
+  places = min(places_apart(suspect, interval.low), places_apart(suspect, interval.high))
+  "I can prove that it's {@amount(suspect)}, give or take 10^{-places}. I won't speculate further."
+}
+
+// Returns an n such that the two differ by less than 10^-n.
+fn places_apart(first: Fraction, second: Fraction) -> Int {
+  gap = first.combine(:subtract, second)
+  "{gap.denominator.magnitude}".size - 1 - "{gap.numerator.magnitude}".size
+}
+
+fn Question.unit_name(self) -> Text {
+  if units.find(@unit) is some(unit) { unit.plural } else { "times ({@unit})" }
+}
+
+fn Question.amount(self, count: Fraction) -> Text {
+  number = mixed(count)
+  if number == "1" and units.find(@unit) is some(unit) { return "1 {unit.singular}" }
+  "{number} {@unit_name()}"
+}
+
+// Writes 7/2 as "3 1/2", and -7/2 as "-3 1/2".
+fn mixed(value: Fraction) -> Text {
+  require value.denominator.is_positive()
+
+  sign = if value.numerator.is_negative { "-" } else { "" }
+  (whole, left) = value.numerator.magnitude.divide(value.denominator.magnitude)
+  if left.is_zero() { return "{sign}{whole}" }
+  if whole.is_zero() { "{value}" } else { "{sign}{whole} {left}/{value.denominator}" }
+}
+
+pub fn catalogue() -> Text {
+  var text = ""
+  for unit in Unit.all {
+    name = if unit.symbol.is_empty() {
+      "{unit.singular}"
+    } else {
+      "{unit.singular} ({unit.symbol})"
+    }
+
+    text.add("{name.pad_end(19)}{unit.definition.pad_end(28)}{unit.remark}".trim_end())
+    text.push('\n')
+  }
+
+  text
 }
