@@ -1,0 +1,76 @@
+#!/usr/bin/env python3
+"""Runs the built program at full size, and checks all that it prints by Python's own arithmetic."""
+import os
+import re
+import subprocess
+import sys
+from fractions import Fraction
+from math import isqrt
+
+if hasattr(sys, "set_int_max_str_digits"):
+    sys.set_int_max_str_digits(0)
+
+TERMS = 3000
+SCALE = 10**5000  # A term uses up about one digit.
+
+
+def run(*arguments, exit_code=0):
+    command = [os.environ["PROGRAM"], *arguments]
+    done = subprocess.run(command, capture_output=True, text=True, timeout=30)
+    assert done.returncode == exit_code, (done.returncode, done.stderr[:200])
+    return done.stdout.splitlines()
+
+
+def sqrt(n):
+    return Fraction(isqrt(n * SCALE**2), SCALE)
+
+
+def arccot(x):
+    total, power, k = 0, SCALE // x, 0
+    while power:
+        total += (-1) ** k * (power // (2 * k + 1))
+        power, k = power // x**2, k + 1
+    return Fraction(total, SCALE)
+
+
+def expected_lines(value):
+    top, bottom = value.numerator, value.denominator
+    p, q, last_p, last_q = 1, 0, 0, 1
+    for _ in range(TERMS):
+        term, top, bottom = top // bottom, bottom, top % bottom
+        p, q, last_p, last_q = term * p + last_p, term * q + last_q, p, q
+        yield f"{term} {p}/{q}"
+        if bottom == 0:
+            break
+    yield "more" if bottom else "exact"
+
+
+def check_terms(distance, unit, value):
+    lines = run("--plain", "--terms", str(TERMS), distance, unit)
+    assert lines == list(expected_lines(value)), distance[:80]
+
+
+def check_unsettled(distance, unit, value):
+    word, low, high = run("--plain", distance, unit, exit_code=3)[-1].split()
+    places = re.search(r"give or take 10\^-(\d+)", run(distance, unit, exit_code=3)[-1])[1]
+    margin = Fraction(1, 10 ** int(places))
+    assert word == "between" and int(places) > 300
+    assert value - margin < Fraction(low) < value < Fraction(high) < value + margin
+
+
+bathtub = sqrt(170**2 + 70**2) / 100
+pizza = (16 * arccot(5) - 4 * arccot(239)) * Fraction("0.3048")
+
+check_terms("12 km", "bathtub diagonals", 12000 / bathtub)
+check_terms("diagonal(3 km, 7 km) - sqrt(3) m", "bathtub diagonals",
+            (1000 * sqrt(58) - sqrt(3)) / bathtub)
+check_terms("-40 bathtub diagonals", "pizza crusts", -40 * bathtub / pizza)
+check_terms("sqrt(2) * sqrt(2) + sqrt(3)", "sqrt(5)", (2 + sqrt(3)) / sqrt(5))
+
+# Long numbers, and an expression that's nearly as long as an argument can be.
+check_terms(f"{7**1500} m", f"{3**2000} m", Fraction(7**1500, 3**2000))
+check_terms(f"sqrt({7**501})", "3", sqrt(7**501) / 3)
+check_terms("+".join(["1km"] * 30000), "giraffes", 30_000_000 / Fraction("5.5"))
+
+check_unsettled("bathtub diagonal", "bathtub diagonal", 1)
+check_unsettled("12 km * pi / pi", "giraffes", Fraction(24000, 11))
