@@ -16,11 +16,6 @@ pub type Side = left | right
 // Each field is named for the inputs that are 1 there. The others are infinite.
 pub data Corners { neither: Fraction, left: Fraction, right: Fraction, both: Fraction }
 
-pub type Verdict =
-  | certain(Integer)  // the next term
-  | depends_on(Side)
-  | depends_on_both
-
 pub fn Corners.new(operator: Operator) -> Corners {
   unit = Fraction(one, one)
   Corners {
@@ -39,25 +34,41 @@ pub fn Corners.is_bounded(self) -> Bool { @all(corner => corner.denominator.is_p
 
 pub fn Corners.is_infinite(self) -> Bool { @all(corner => corner.denominator.is_zero()) }
 
-pub fn Corners.verdict(self) -> Verdict {
-  if not @is_bounded() { return :depends_on_both }
+// Returns the next term, if it's the same whatever the inputs go on to say.
+pub fn Corners.certain_term(self) -> Integer? {
+  if not @is_bounded() { return none }
 
-  (neither, left, right, both) = (@neither.floor(), @left.floor(), @right.floor(), @both.floor())
-  match (neither != left or right != both, neither != right or left != both) {
-    (false, false) => :certain(neither)
-    (true, false) => :depends_on(:left)
-    (false, true) => :depends_on(:right)
-    (true, true) => :depends_on_both
-  }
+  term = @neither.floor()
+  if @are_within(Piece.term(term)) { term } else { none }
 }
 
 // Returns the whole number that the value is within a millionth of, if the corners show one.
 pub fn Corners.nearby_whole(self) -> Integer? {
   if not @is_bounded() { return none }
 
-  nearest = @neither.combine(:add, Fraction(one, Integer(2))).floor()
-  piece = Piece.around(nearest)
-  if @all(corner => piece.contains(corner)) { nearest } else { none }
+  nearest = @neither.round()
+  if @are_within(Piece.around(nearest)) { nearest } else { none }
+}
+
+fn Corners.are_within(self, piece: Piece) -> Bool { @all(corner => piece.contains(corner)) }
+
+// Returns the input that spreads the corners further apart, if they're bounded. This only chooses
+// what to read, so an estimate will do. Measuring from a whole number that's close by stops the
+// floats from cancelling when the corners crowd around it.
+pub fn Corners.vaguer_side(self) -> Side? {
+  if not @is_bounded() { return none }
+
+  origin = Fraction.whole(@neither.round())
+  offsets = @map(corner => corner.combine(:subtract, origin))
+  scale = max(
+    max(offsets.neither.log_size(), offsets.left.log_size()),
+    max(offsets.right.log_size(), offsets.both.log_size()),
+  )
+  (neither, left) = (offsets.neither.estimate(scale), offsets.left.estimate(scale))
+  (right, both) = (offsets.right.estimate(scale), offsets.both.estimate(scale))
+  by_left = max((left - neither).abs(), (both - right).abs())
+  by_right = max((right - neither).abs(), (both - left).abs())
+  if by_left > by_right { :left } else { :right }
 }
 
 // Returns the lowest corner and the highest.

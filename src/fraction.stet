@@ -45,6 +45,17 @@ pub fn Fraction.floor(self) -> Integer {
   @numerator.floor_divide(@denominator).0
 }
 
+pub fn Fraction.round(self) -> Integer { @combine(:add, Fraction(one, Integer(2))).floor() }
+
+// Roughly the natural logarithm of the absolute value, which may be far outside a float's range.
+pub fn Fraction.log_size(self) -> F64 { @numerator.magnitude.log() - @denominator.magnitude.log() }
+
+// Roughly the value divided by e^scale.
+pub fn Fraction.estimate(self, scale: F64) -> F64 {
+  size = (@log_size() - scale).exp()
+  if @numerator.is_negative == @denominator.is_negative { size } else { -size }
+}
+
 pub Fraction is Shown {
   fn text(self) -> Text { "{@numerator}/{@denominator}" }
 }

@@ -59,6 +59,7 @@ pub fn Integer.plus_product(take self, long: Integer, short: Integer) -> Integer
 
 // It's quickest if `other` is the shorter.
 pub fn Integer.times(self, other: Integer) -> Integer {
+  if other == one { return self }
   signed(@is_negative != other.is_negative, natural.zero.plus_product(@magnitude, other.magnitude))
 }
 

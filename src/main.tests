@@ -80,7 +80,7 @@ test "an unsettled term is reported with what's been proved" with scenarios {
         "How many meters is sqrt(2) m * sqrt(2) / 2?",
         "",
         "Term 1 refuses to settle, and I have run out of --effort.",
-        "I can prove that it's 1 meter, give or take 10^-61. I won't speculate further.",
+        "I can prove that it's 1 meter, give or take 10^-68. I won't speculate further.",
       ],
       exit_code: 3,
     )

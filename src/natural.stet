@@ -110,6 +110,12 @@ fn Natural.top(self, start: Size) -> i128 {
   top
 }
 
+// Roughly the natural logarithm, which is minus infinity for zero.
+pub fn Natural.log(self) -> F64 {
+  ignored = max(@limbs.size - 2, 0)
+  F64(Int(@top(ignored))).ln() + F64(ignored) * F64(base).ln()
+}
+
 // Guesses the leading limb of `dividend / divisor` and its position, where the quotient is at least
 // 1. The guess is never too high, and it's seldom too low.
 fn guess_quotient(dividend: Natural, divisor: Natural) -> (Limb, Size) {

@@ -47,7 +47,7 @@ fn Stream.next_piece(edit self, edit effort: Effort) -> Piece {
 
       source.next_piece()
     }
-    :operation(operation) => operation.next_piece(edit effort)
+    :operation(operation) => operation.next_piece(edit effort, only_terms: false)
   }
 }
 
@@ -68,46 +68,36 @@ pub fn Operation.known_corners(self) -> read Corners? {
 // Reads the inputs until the next term is certain. If the effort runs out, nothing is lost, and a
 // later call carries on.
 pub fn Operation.next_term(edit self, edit effort: Effort) -> Integer {
+  @next_piece(edit effort, only_terms: true).low
+}
+
+fn Operation.next_piece(edit self, edit effort: Effort, only_terms: Bool) -> Piece {
+  require not @has_ended()
+
+  if not @left.has_begun { @read(:left, edit effort) }
+  if not @right.has_begun { @read(:right, edit effort) }
   loop {
-    if @step(edit effort) is some(term) { return term }
+    if certain_piece(@corners, only_terms) is some(piece) {
+      @corners.emit(piece)
+      return piece
+    }
+
+    @read(@side_to_read(), edit effort)
   }
 }
 
 // sqrt(2) * sqrt(2) never learns whether its first term is 1 or 2. That mustn't hold up an
 // operation that reads it, whose own terms may not depend on which. So it says "very nearly 2" in
 // place of a term, and goes on to narrow that down in the same way.
-fn Operation.next_piece(edit self, edit effort: Effort) -> Piece {
-  loop {
-    if @step(edit effort) is some(term) { return Piece.term(term) }
-    if @corners.nearby_whole() is some(whole) and @corners.verdict() is not :certain(_) {
-      piece = Piece.around(whole)
-      @corners.emit(piece)
-      return piece
-    }
-  }
+fn certain_piece(known: Corners, only_terms: Bool) -> Piece? {
+  if known.certain_term() is some(term) { return Piece.term(term) }
+  if only_terms { none } else { Piece.around(try known.nearby_whole()) }
 }
 
-// Gives out the next term if it's certain, and otherwise reads one piece that it depends on.
-fn Operation.step(edit self, edit effort: Effort) -> Integer? {
-  require not @has_ended()
-
-  if not @left.has_begun { @read(:left, edit effort) }
-  if not @right.has_begun { @read(:right, edit effort) }
-  match @corners.verdict() {
-    :certain(term) => {
-      @corners.emit(Piece.term(term))
-      return term
-    }
-    :depends_on(side) => @read(side, edit effort)
-    :depends_on_both => @read(@next_turn(), edit effort)
-  }
-
-  none
-}
-
-fn Operation.next_turn(self) -> Side {
+fn Operation.side_to_read(self) -> Side {
   if @left.stream.has_ended() { return :right }
-  if @right.stream.has_ended() or @last_read is :right { :left } else { :right }
+  if @right.stream.has_ended() { return :left }
+  @corners.vaguer_side() else if @last_read is :right { :left } else { :right }
 }
 
 fn Operation.read(edit self, side: Side, edit effort: Effort) {

@@ -75,3 +75,21 @@ test "nothing comes of dividing by what can't be told from zero" {
   expect terms(over(0, 1), :divide, nothing) fails :out_of_effort
   expect terms(over(1, 1), :divide, over(1, 1).combine(:divide, nothing)) fails :out_of_effort
 }
+
+test "an input that's already the more precise isn't read further" {
+  // Each factor is sqrt(8), whose fractions are often exactly twice those of sqrt(2).
+  var product = root(3)
+  for _ in 0..4 {
+    product =
+      root(2).combine(:multiply, root(2).combine(:multiply, root(2))).combine(:multiply, product)
+  }
+
+  expect terms(product, :divide, over(64, 1), reads: 400) == "1 1 2 1 2 1 2 1 2 1"
+
+  var unit = over(1, 1)
+  for _ in 0..5 {
+    unit = root(2).combine(:multiply, unit).combine(:divide, root(2))
+  }
+
+  expect terms(unit, :multiply, root(3), reads: 600) == "1 1 2 1 2 1 2 1 2 1"
+}
