@@ -25,6 +25,8 @@ pub fn Integer.is_zero(self) -> Bool { @magnitude.is_zero() }
 
 pub fn Integer.is_positive(self) -> Bool { not @is_negative and not @is_zero() }
 
+pub fn Integer.digit_count(self) -> Size { @magnitude.text().size }
+
 pub fn Integer.is_below(self, other: Integer) -> Bool {
   if @is_negative != other.is_negative { return @is_negative }
   if @is_negative { return other.magnitude.is_below(@magnitude) }

@@ -106,7 +106,7 @@ fn Question.describe(self, interval: Interval) -> Text {
 // Returns an n such that the two differ by less than 10^-n.
 fn places_apart(first: Fraction, second: Fraction) -> Int {
   gap = first.combine(:subtract, second)
-  "{gap.denominator.magnitude}".size - 1 - "{gap.numerator.magnitude}".size
+  gap.denominator.digit_count() - 1 - gap.numerator.digit_count()
 }
 
 fn Question.unit_name(self) -> Text {

@@ -16,6 +16,16 @@ type Input { stream: Stream, has_begun: Bool = false }
 // on fractions is never cut short.
 pub data Effort { reads_left: Size }
 
+const digits_per_read = 6
+const max_reads_per_piece = 100
+
+// A long term makes the corners grow as much as many short ones do, so it counts as many reads. The
+// cap leaves room to read a few terms of any length.
+fn Effort.charge(edit self, piece: Piece) {
+  reads = min(1 + piece.low.digit_count() / digits_per_read, max_reads_per_piece)
+  @reads_left -= min(reads, @reads_left)
+}
+
 pub type Stop = out_of_effort | division_by_zero
 
 pub fn Stream.combine(take self, operator: Operator, take other: Stream) -> Stream {
@@ -39,14 +49,13 @@ fn Stream.has_ended(self) -> Bool {
 
 fn Stream.next_piece(edit self, edit effort: Effort) -> Piece {
   match edit self {
-    :source(source) => {
-      if source.is_endless() {
-        if effort.reads_left == 0 { fail Stop.out_of_effort }
-        effort.reads_left -= 1
-      }
-
-      source.next_piece()
+    :source(source) if source.is_endless() => {
+      if effort.reads_left == 0 { fail Stop.out_of_effort }
+      piece = source.next_piece()
+      effort.charge(piece)
+      piece
     }
+    :source(source) => source.next_piece()
     :operation(operation) => operation.next_piece(edit effort, only_terms: false)
   }
 }

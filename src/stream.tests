@@ -93,3 +93,12 @@ test "an input that's already the more precise isn't read further" {
 
   expect terms(unit, :multiply, root(3), reads: 600) == "1 1 2 1 2 1 2 1 2 1"
 }
+
+test "a long term takes more effort than a short one" {
+  // The root's first term has 61 digits, and it takes two terms to see that it's below the next.
+  square = Fraction.whole(integer.power_of_ten(120).plus(integer.one))
+  var product = Operation(:source(Source.square_root(square)), :multiply, over(1, 1))
+  var effort = Effort { reads_left: 100 }
+  expect product.next_term(edit effort) == integer.power_of_ten(60)
+  expect effort.reads_left == 100 - 2 * 11
+}
