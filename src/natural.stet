@@ -2,6 +2,7 @@
 //
 // The limbs are decimal, because the command prints two long numbers for every term. With binary
 // limbs each of those would take quadratic time, while the arithmetic for a term is only linear.
+part proofs/natural
 
 const limb_digits = 9
 const base = 1_000_000_000
@@ -11,25 +12,64 @@ type Limb = u32 where it < base
 // The least significant limb comes first. Zero has no limbs, so `==` compares values.
 pub type Natural { limbs: List<Limb> } where is_trimmed(limbs)
 
+// The number itself, which claims can do exact arithmetic on.
+pub spec fn Natural.value(self) -> Int {
+  claim result >= 0
+
+  value_of(@limbs)
+}
+
+spec fn value_of(limbs: [Limb]) -> Int {
+  claim 0 <= result < place(limbs.size)
+
+  top = limbs.last() else return 0
+  value_of(limbs[..limbs.size - 1]) + top * place(limbs.size - 1)
+}
+
+spec fn place(position: Int) -> Int {
+  claim result >= 1
+
+  if position <= 0 { 1 } else { base * place(position - 1) }
+}
+
 pub const zero: Natural = Natural { limbs: [] }
 const one: Natural = Natural { limbs: [1] }
 
 fn is_trimmed(limbs: [Limb]) -> Bool { limbs.size == 0 or limbs[limbs.size - 1] != 0 }
 
 fn trimmed(take limbs: List<Limb>) -> Natural {
-  while not is_trimmed(limbs) { _ = limbs.pop() }
+  claim result.value() == value_of(old limbs)
+
+  while not is_trimmed(limbs) {
+    invariant value_of(limbs) == value_of(old limbs)
+
+    _ = limbs.pop()
+  }
+
   Natural { limbs }
 }
 
 pub fn Natural.new(n: u64) -> Natural {
+  claim result.value() == n
+
   trimmed([u32(n % base), u32(n / base % base), u32(n / base / base)])
 }
 
-pub fn Natural.is_zero(self) -> Bool { @limbs.is_empty() }
+pub fn Natural.is_zero(self) -> Bool {
+  claim result == (@value() == 0)
+
+  @limbs.is_empty()
+}
 
 pub fn Natural.is_below(self, other: Natural) -> Bool {
+  claim result == (@value() < other.value())
+
+  proof shorter_is_smaller(self, other)
+  proof shorter_is_smaller(other, self)
   if @limbs.size != other.limbs.size { return @limbs.size < other.limbs.size }
   for at in reverse 0..@limbs.size {
+    invariant @value() - other.value() == value_of(@limbs[..at]) - value_of(other.limbs[..at])
+
     if @limbs[at] != other.limbs[at] { return @limbs[at] < other.limbs[at] }
   }
 
@@ -39,9 +79,15 @@ pub fn Natural.is_below(self, other: Natural) -> Bool {
 // Adds `limbs * factor` to `total`, and returns what's carried out of its top.
 fn add_row(edit total: [Limb], limbs: [Limb], factor: Limb) -> Limb {
   require total.size == limbs.size
+  claim value_of(total) + result * place(total.size)
+    == value_of(old total) + value_of(limbs) * factor
 
   var carry: Limb = 0
   for at, limb in limbs {
+    invariant total[at..] == (old total)[at..]
+    invariant value_of(total[..at]) + carry * place(at)
+      == value_of((old total)[..at]) + value_of(limbs[..at]) * factor
+
     sum = u64(limb) * factor + total[at] + carry
     total[at] = u32(sum % base)
     carry = u32(sum / base)
@@ -53,9 +99,15 @@ fn add_row(edit total: [Limb], limbs: [Limb], factor: Limb) -> Limb {
 // Subtracts `limbs * factor` from `total`, and returns what's borrowed from beyond its top.
 fn subtract_row(edit total: [Limb], limbs: [Limb], factor: Limb) -> Limb {
   require total.size == limbs.size
+  claim value_of(total) - result * place(total.size)
+    == value_of(old total) - value_of(limbs) * factor
 
   var borrow: Limb = 0
   for at, limb in limbs {
+    invariant total[at..] == (old total)[at..]
+    invariant value_of(total[..at]) - borrow * place(at)
+      == value_of((old total)[..at]) - value_of(limbs[..at]) * factor
+
     // Adding to the nines' complement subtracts, with no sign to branch on.
     sum = u64(limb) * factor + (base - 1 - total[at]) + borrow
     total[at] = base - 1 - u32(sum % base)
@@ -65,41 +117,73 @@ fn subtract_row(edit total: [Limb], limbs: [Limb], factor: Limb) -> Limb {
   borrow
 }
 
-// Returns `self + other * factor * base^shift`.
 fn Natural.plus_row(take self, other: Natural, factor: Limb, shift: Size) -> Natural {
+  claim result.value() == (old self).value() + other.value() * factor * place(shift)
+
   var limbs = take @limbs, at = shift + other.limbs.size
   limbs.grow_to(at, 0)
+  proof zeros_add_nothing((old self).limbs, limbs)
+  spec grown = limbs
   var carry = add_row(edit limbs[shift..at], other.limbs, factor)
+  proof change_of_part(grown, limbs, shift, at)
   while carry != 0 {
+    invariant value_of(limbs) + carry * place(at)
+      == (old self).value() + other.value() * factor * place(shift)
+
     if at == limbs.size { limbs.push(0) }
+    spec before = limbs
     carry = add_row(edit limbs[at..at + 1], [1], carry)
+    proof change_of_part(before, limbs, at, at + 1)
     at += 1
   }
 
   trimmed(limbs)
 }
 
-// Returns `self - other * factor * base^shift`, and panics if that's negative.
+// Panics if the result would be negative.
 fn Natural.minus_row(take self, other: Natural, factor: Limb, shift: Size) -> Natural {
+  claim result.value() == (old self).value() - other.value() * factor * place(shift)
+
   var limbs = take @limbs, at = shift + other.limbs.size
   var borrow = subtract_row(edit limbs[shift..at], other.limbs, factor)
+  proof change_of_part((old self).limbs, limbs, shift, at)
   while borrow != 0 {
+    invariant value_of(limbs) - borrow * place(at)
+      == (old self).value() - other.value() * factor * place(shift)
+
+    spec before = limbs
     borrow = subtract_row(edit limbs[at..at + 1], [1], borrow)
+    proof change_of_part(before, limbs, at, at + 1)
     at += 1
   }
 
   trimmed(limbs)
 }
 
-pub fn Natural.plus(take self, other: Natural) -> Natural { @plus_row(other, 1, 0) }
+pub fn Natural.plus(take self, other: Natural) -> Natural {
+  claim result.value() == (old self).value() + other.value()
+
+  @plus_row(other, 1, 0)
+}
 
 // Panics if `other` is the larger.
-pub fn Natural.minus(take self, other: Natural) -> Natural { @minus_row(other, 1, 0) }
+pub fn Natural.minus(take self, other: Natural) -> Natural {
+  claim result.value() == (old self).value() - other.value()
+
+  @minus_row(other, 1, 0)
+}
 
 // Returns `self + long * short` in self's memory. It makes one pass for each limb of `short`.
 pub fn Natural.plus_product(take self, long: Natural, short: Natural) -> Natural {
+  claim result.value() == (old self).value() + long.value() * short.value()
+
   var total = self
-  for shift, factor in short.limbs { total = total.plus_row(long, factor, shift) }
+  for shift, factor in short.limbs {
+    invariant total.value() == (old self).value() + long.value() * value_of(short.limbs[..shift])
+
+    total = total.plus_row(long, factor, shift)
+  }
+
   total
 }
 
@@ -131,9 +215,13 @@ fn guess_quotient(dividend: Natural, divisor: Natural) -> (Limb, Size) {
 // Returns the quotient and the remainder.
 pub fn Natural.divide(take self, divisor: Natural) -> (Natural, Natural) {
   require not divisor.is_zero()
+  claim result.0.value() * divisor.value() + result.1.value() == (old self).value()
+  claim result.1.value() < divisor.value()
 
   var quotient = zero, remainder = self
   while not remainder.is_below(divisor) {
+    invariant quotient.value() * divisor.value() + remainder.value() == (old self).value()
+
     (factor, shift) = guess_quotient(remainder, divisor)
     remainder = remainder.minus_row(divisor, factor, shift)
     quotient = quotient.plus_row(one, factor, shift)
