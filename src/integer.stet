@@ -5,14 +5,26 @@ import ./natural { Natural }
 pub type Integer { pub readonly is_negative: Bool, pub readonly magnitude: Natural }
   where not (is_negative and magnitude.is_zero())
 
+pub spec fn Integer.value(self) -> Int { with_sign(@is_negative, @magnitude.value()) }
+
+spec fn with_sign(is_negative: Bool, size: Int) -> Int {
+  if is_negative { -size } else { size }
+}
+
 pub const zero: Integer = Integer(0)
 pub const one: Integer = Integer(1)
 
 fn signed(is_negative: Bool, take magnitude: Natural) -> Integer {
+  claim result.value() == with_sign(is_negative, (old magnitude).value())
+
   Integer { is_negative: is_negative and not magnitude.is_zero(), magnitude }
 }
 
-pub fn Integer.new(n: Int) -> Integer { signed(n < 0, Natural(u64(i128(n).abs()))) }
+pub fn Integer.new(n: Int) -> Integer {
+  claim result.value() == n
+
+  signed(n < 0, Natural(u64(i128(n).abs())))
+}
 
 // Returns none unless the text is one or more decimal digits.
 pub fn Integer.parse_digits(digits: Str) -> Integer? { signed(false, try Natural.parse(digits)) }
@@ -21,19 +33,33 @@ pub fn power_of_ten(exponent: Size) -> Integer {
   Integer.parse_digits("1" + "0".repeat(exponent)) else panic("those are digits")
 }
 
-pub fn Integer.is_zero(self) -> Bool { @magnitude.is_zero() }
+pub fn Integer.is_zero(self) -> Bool {
+  claim result == (@value() == 0)
 
-pub fn Integer.is_positive(self) -> Bool { not @is_negative and not @is_zero() }
+  @magnitude.is_zero()
+}
+
+pub fn Integer.is_positive(self) -> Bool {
+  claim result == (@value() > 0)
+
+  not @is_negative and not @is_zero()
+}
 
 pub fn Integer.digit_count(self) -> Size { @magnitude.text().size }
 
 pub fn Integer.is_below(self, other: Integer) -> Bool {
+  claim result == (@value() < other.value())
+
   if @is_negative != other.is_negative { return @is_negative }
   if @is_negative { return other.magnitude.is_below(@magnitude) }
   @magnitude.is_below(other.magnitude)
 }
 
-pub fn Integer.negated(take self) -> Integer { signed(not @is_negative, take @magnitude) }
+pub fn Integer.negated(take self) -> Integer {
+  claim result.value() == -(old self).value()
+
+  signed(not @is_negative, take @magnitude)
+}
 
 fn Integer.plus_signed(take self, is_negative: Bool, magnitude: Natural) -> Integer {
   if @is_negative == is_negative { return signed(is_negative, @magnitude.plus(magnitude)) }
@@ -45,15 +71,21 @@ fn Integer.plus_signed(take self, is_negative: Bool, magnitude: Natural) -> Inte
 }
 
 pub fn Integer.plus(take self, other: Integer) -> Integer {
+  claim result.value() == (old self).value() + other.value()
+
   @plus_signed(other.is_negative, other.magnitude)
 }
 
 pub fn Integer.minus(take self, other: Integer) -> Integer {
+  claim result.value() == (old self).value() - other.value()
+
   @plus_signed(not other.is_negative, other.magnitude)
 }
 
-// Returns `self + long * short`. In the usual case, where the signs agree, it works in place.
+// In the usual case, where the signs agree, it works in place.
 pub fn Integer.plus_product(take self, long: Integer, short: Integer) -> Integer {
+  claim result.value() == (old self).value() + long.value() * short.value()
+
   is_negative = long.is_negative != short.is_negative
   if @is_negative != is_negative { return @plus(long.times(short)) }
   signed(is_negative, @magnitude.plus_product(long.magnitude, short.magnitude))
@@ -61,6 +93,8 @@ pub fn Integer.plus_product(take self, long: Integer, short: Integer) -> Integer
 
 // It's quickest if `other` is the shorter.
 pub fn Integer.times(self, other: Integer) -> Integer {
+  claim result.value() == @value() * other.value()
+
   if other == one { return self }
   signed(@is_negative != other.is_negative, natural.zero.plus_product(@magnitude, other.magnitude))
 }
@@ -68,6 +102,8 @@ pub fn Integer.times(self, other: Integer) -> Integer {
 // Returns the quotient, rounded down, and the remainder, which is never negative.
 pub fn Integer.floor_divide(self, divisor: Integer) -> (Integer, Integer) {
   require divisor.is_positive()
+  claim result.0.value() * divisor.value() + result.1.value() == @value()
+  claim 0 <= result.1.value() < divisor.value()
 
   (whole, left) = @magnitude.divide(divisor.magnitude)
   (quotient, remainder) = (signed(@is_negative, whole), signed(@is_negative, left))
