@@ -1,8 +1,11 @@
 // Fractions as plain pairs. Nothing here reduces one, or minds a denominator that's zero or
 // negative: Gosper's method needs 1/0 for infinity, and needs a common factor left where it is.
 import ./integer { Integer, one, zero }
+import ./ratio { Ratio, ratio }
 
 pub data Fraction { numerator: Integer, denominator: Integer }
+
+pub spec fn Fraction.value(self) -> Ratio { ratio(@numerator.value(), @denominator.value()) }
 
 pub type Operator = add | subtract | multiply | divide
 

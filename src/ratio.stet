@@ -1,0 +1,18 @@
+// Fractions as mathematics has them, for claims to be written in. None of this is compiled.
+
+pub spec data Ratio { top: Int, bottom: Int }
+
+pub spec fn ratio(top: Int, bottom: Int) -> Ratio { Ratio { top, bottom } }
+
+// The same number, with a common factor.
+pub spec fn Ratio.scaled(self, factor: Int) -> Ratio { ratio(@top * factor, @bottom * factor) }
+
+// The comparisons and `distance_to` are for positive denominators.
+pub spec fn Ratio.is_below(self, other: Ratio) -> Bool { @top * other.bottom < other.top * @bottom }
+
+pub spec fn Ratio.is_at_most(self, other: Ratio) -> Bool { not other.is_below(self) }
+
+pub spec fn Ratio.distance_to(self, other: Ratio) -> Ratio {
+  gap = @top * other.bottom - other.top * @bottom
+  ratio(max(gap, -gap), @bottom * other.bottom)
+}
