@@ -7,16 +7,40 @@
 // infinite. They say the same, since anywhere else its numerator and denominator are the corners',
 // weighted by (x - 1)(y - 1), y - 1, x - 1 and 1. And they're what a decision needs, since no
 // weight is negative: if the denominators are positive, the value lies among the corners.
+part proofs/corners
+
 import ./fraction { Fraction, Operator, infinity }
 import ./integer { Integer, one }
 import ./piece { Piece }
+import ./ratio { Ratio, ratio }
 
 pub type Side = left | right
 
 // Each field is named for the inputs that are 1 there. The others are infinite.
 pub data Corners { neither: Fraction, left: Fraction, right: Fraction, both: Fraction }
 
+// The function's value, if the rests of the two inputs are x and y.
+pub spec fn Corners.at(self, x: Ratio, y: Ratio) -> Ratio {
+  blend(blend(@neither.value(), @left.value(), x), blend(@right.value(), @both.value(), x), y)
+}
+
+spec fn blend(at_infinity: Ratio, at_one: Ratio, input: Ratio) -> Ratio {
+  ratio(
+    at_infinity.top * (input.top - input.bottom) + at_one.top * input.bottom,
+    at_infinity.bottom * (input.top - input.bottom) + at_one.bottom * input.bottom,
+  )
+}
+
 pub fn Corners.new(operator: Operator) -> Corners {
+  claim every x: Ratio, y: Ratio {
+    result.at(x, y) == match operator {
+      :add => ratio(x.top * y.bottom + y.top * x.bottom, x.bottom * y.bottom)
+      :subtract => ratio(x.top * y.bottom - y.top * x.bottom, x.bottom * y.bottom)
+      :multiply => ratio(x.top * y.top, x.bottom * y.bottom)
+      :divide => ratio(x.top * y.bottom, x.bottom * y.top)
+    }
+  }
+
   unit = Fraction(one, one)
   Corners {
     neither: infinity.combine(operator, infinity),
@@ -36,10 +60,18 @@ pub fn Corners.is_infinite(self) -> Bool { @all(corner => corner.denominator.is_
 
 // Returns the next term, if it's the same whatever the inputs go on to say.
 pub fn Corners.certain_term(self) -> Integer? {
+  claim if result is some(term) {
+    every x: Ratio, y: Ratio {
+      if x.is_rest() and y.is_rest() { @at(x, y).has_floor(term.value()) }
+    }
+  }
+
   if not @is_bounded() { return none }
 
   term = @neither.floor()
-  if @are_within(Piece.term(term)) { term } else { none }
+  if not @are_within(Piece.term(term)) { return none }
+  proof corners_fix_floor(self, term.value())
+  term
 }
 
 // Returns the whole number that the value is within a millionth of, if the corners show one.
@@ -74,12 +106,25 @@ pub fn Corners.vaguer_side(self) -> Side? {
 // Returns the lowest corner and the highest.
 pub fn Corners.extremes(self) -> (Fraction, Fraction) {
   require @is_bounded()
+  claim every x: Ratio, y: Ratio {
+    if x.is_rest() and y.is_rest() { @at(x, y).is_between(result.0.value(), result.1.value()) }
+  }
 
-  (@neither.min(@left).min(@right).min(@both), @neither.max(@left).max(@right).max(@both))
+  low = @neither.min(@left).min(@right).min(@both)
+  high = @neither.max(@left).max(@right).max(@both)
+  proof corners_fix_range(self, low.value(), high.value())
+  (low, high)
 }
 
 // Takes in a piece of one input, so that the function is now of the rest of that input.
 pub fn Corners.absorb(edit self, side: Side, piece: Piece) {
+  claim every x: Ratio, y: Ratio {
+    @at(x, y) == match side {
+      :left => (old self).at(piece.followed_by(x), y)
+      :right => (old self).at(x, piece.followed_by(y))
+    }
+  }
+
   match side {
     :left => {
       move_ends(edit @neither, edit @left, piece)
@@ -94,11 +139,21 @@ pub fn Corners.absorb(edit self, side: Side, piece: Piece) {
 
 // Moves two corners that differ in one input to the two ends of that input's piece.
 fn move_ends(edit at_infinity: Fraction, edit at_one: Fraction, piece: Piece) {
+  claim every rest: Ratio {
+    blend(at_infinity.value(), at_one.value(), rest)
+      == blend((old at_infinity).value(), (old at_one).value(), piece.followed_by(rest))
+  }
+
   substitute(edit at_infinity.numerator, edit at_one.numerator, piece)
   substitute(edit at_infinity.denominator, edit at_one.denominator, piece)
 }
 
 fn substitute(edit at_infinity: Integer, edit at_one: Integer, piece: Piece) {
+  claim at_infinity.value()
+    == (old at_infinity).value() * (piece.low.value() - piece.scale.value())
+      + (old at_one).value() * piece.scale.value()
+  claim at_one.value() == at_infinity.value() + (old at_infinity).value() * piece.width.value()
+
   if piece.scale != one { at_one = at_one.times(piece.scale) }
   at_one = at_one.plus_product(at_infinity, piece.low.minus(piece.scale))
   at_infinity = at_one.plus_product(at_infinity, piece.width)
@@ -107,6 +162,13 @@ fn substitute(edit at_infinity: Integer, edit at_one: Integer, piece: Piece) {
 
 // Records that one input has ended, which means that its rest is infinite.
 pub fn Corners.end(edit self, side: Side) {
+  claim every x: Ratio, y: Ratio {
+    @at(x, y) == match side {
+      :left => (old self).at(ratio(x.top, 0), y)
+      :right => (old self).at(x, ratio(y.top, 0))
+    }
+  }
+
   match side {
     :left => (@left, @both) = (@neither, @right)
     :right => (@right, @both) = (@neither, @left)
@@ -115,13 +177,25 @@ pub fn Corners.end(edit self, side: Side) {
 
 // Dividing by a negative number makes the denominators negative. This moves the sign upstairs.
 pub fn Corners.normalize_signs(edit self) {
+  claim every x: Ratio, y: Ratio {
+    @at(x, y) == (old self).at(x, y) or @at(x, y) == (old self).at(x, y).scaled(-1)
+  }
+
   if @all(corner => corner.denominator.is_negative) {
     self = @map(corner => Fraction(corner.numerator.negated(), corner.denominator.negated()))
   }
 }
 
 // Gives out a piece, so that the function is now what's left after it.
-pub fn Corners.emit(edit self, piece: Piece) { self = @map(corner => piece.rest_of(corner)) }
+pub fn Corners.emit(edit self, piece: Piece) {
+  claim every x: Ratio, y: Ratio {
+    piece.followed_by(@at(x, y))
+      == (old self).at(x, y).scaled(piece.width.value() * piece.scale.value())
+  }
+
+  self = @map(corner => piece.rest_of(corner))
+  proof corners_fix_rest(old self, self, piece, piece.width.value() * piece.scale.value())
+}
 
 pub fn Corners.map(self, change: fn(Fraction) -> Fraction) -> Corners {
   Corners {

@@ -35,10 +35,24 @@ fn Fraction.is_below(self, other: Fraction) -> Bool {
 }
 
 pub fn Fraction.min(self, other: Fraction) -> Fraction {
+  claim result.value().bottom > 0
+  claim every bound: Ratio {
+    if bound.bottom > 0 and (@value().is_at_most(bound) or other.value().is_at_most(bound)) {
+      result.value().is_at_most(bound)
+    }
+  }
+
   if @is_below(other) { self } else { other }
 }
 
 pub fn Fraction.max(self, other: Fraction) -> Fraction {
+  claim result.value().bottom > 0
+  claim every bound: Ratio {
+    if bound.bottom > 0 and (bound.is_at_most(@value()) or bound.is_at_most(other.value())) {
+      bound.is_at_most(result.value())
+    }
+  }
+
   if @is_below(other) { other } else { self }
 }
 

@@ -16,3 +16,14 @@ pub spec fn Ratio.distance_to(self, other: Ratio) -> Ratio {
   gap = @top * other.bottom - other.top * @bottom
   ratio(max(gap, -gap), @bottom * other.bottom)
 }
+
+// Whether it's from 1 to infinity (1/0), as the rest of a stream is.
+pub spec fn Ratio.is_rest(self) -> Bool { @top >= @bottom >= 0 and @top > 0 }
+
+pub spec fn Ratio.has_floor(self, whole: Int) -> Bool {
+  @bottom > 0 and whole * @bottom <= @top < (whole + 1) * @bottom
+}
+
+pub spec fn Ratio.is_between(self, low: Ratio, high: Ratio) -> Bool {
+  @bottom > 0 and low.is_at_most(self) and @is_at_most(high)
+}
