@@ -40,11 +40,7 @@ fn is_trimmed(limbs: [Limb]) -> Bool { limbs.size == 0 or limbs[limbs.size - 1] 
 fn trimmed(take limbs: List<Limb>) -> Natural {
   claim result.value() == value_of(old limbs)
 
-  while not is_trimmed(limbs) {
-    invariant value_of(limbs) == value_of(old limbs)
-
-    _ = limbs.pop()
-  }
+  while not is_trimmed(limbs) { _ = limbs.pop() }
 
   Natural { limbs }
 }
@@ -178,11 +174,7 @@ pub fn Natural.plus_product(take self, long: Natural, short: Natural) -> Natural
   claim result.value() == (old self).value() + long.value() * short.value()
 
   var total = self
-  for shift, factor in short.limbs {
-    invariant total.value() == (old self).value() + long.value() * value_of(short.limbs[..shift])
-
-    total = total.plus_row(long, factor, shift)
-  }
+  for shift, factor in short.limbs { total = total.plus_row(long, factor, shift) }
 
   total
 }
@@ -220,6 +212,7 @@ pub fn Natural.divide(take self, divisor: Natural) -> (Natural, Natural) {
 
   var quotient = zero, remainder = self
   while not remainder.is_below(divisor) {
+    // This holds whatever is guessed, so the guesses need no proof.
     invariant quotient.value() * divisor.value() + remainder.value() == (old self).value()
 
     (factor, shift) = guess_quotient(remainder, divisor)

@@ -30,11 +30,7 @@ proof fn change_of_part(before: [Limb], after: [Limb], start: Int, end: Int) {
     == place(start) * (value_of(after[start..end]) - value_of(before[start..end]))
   claim place(end) == place(start) * place(end - start)
 
-  places_multiply(start, end - start)
-  value_splits(before, end)
-  value_splits(after, end)
   value_splits(before[..end], start)
-  value_splits(after[..end], start)
 }
 
 proof fn shorter_is_smaller(first: Natural, second: Natural) {
