@@ -1,7 +1,8 @@
 # Notes
 
 ## Open questions
-None so far.
+- Should `sqrt` and `diagonal` take irrational amounts? The spec has Gosper's method only add,
+  multiply and divide, so `diagonal(1 bathtub diagonal, 1 m)` is refused with a message.
 
 ## Rules that must always hold
 1. A term that I've been shown is never taken back: it's a term of the true answer.
@@ -10,3 +11,19 @@ None so far.
 4. The command never hangs on a term. If it gives up, the true answer is in the interval it reports.
 5. No number overflows or is rounded, however long it gets.
 6. I see the first term at once, and a few thousand within seconds.
+
+## Other rules
+- The distance and the unit have to measure the same kind of thing, and so do the parts of a sum.
+  Two areas will do, or two plain numbers, as in `giraffes pi 1`.
+- A unit with no operator multiplies the product before it. So `1/2 km` is 500 m, and to divide by
+  2 km you write `/ (2 km)`.
+- A unit's name may be singular or plural, in any case, with a space, `-` or `_` between its words.
+  So `km-m` is an unknown unit, and `km - m` is a difference.
+- A distance may be zero or negative. Its first term is rounded down, and `-3 1/2` means -3.5.
+- Dividing by a rational zero is an error. Dividing by something like `pi - pi` never settles, and
+  has no interval.
+- Effort starts again for each term, and is pooled among the endless inputs. A term that's read
+  counts once more for every 6 digits that it has, up to 100 reads. Rational inputs take none.
+- An irrational answer with a term of many hundreds of digits may need more than the default effort.
+- The fractions for terms are in lowest terms. An interval's ends may not be.
+- An expression can be nested 200 deep, which protects the stack. Its length has no limit.
