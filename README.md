@@ -23,7 +23,7 @@ Some questions can't be settled by any finite amount of reading:
     How many bathtub diagonals is 1 bathtub diagonal?
 
     Term 1 refuses to settle, and I have run out of --effort.
-    I can prove that it's 1 bathtub diagonal, give or take 10^-943. I won't speculate further.
+    I can prove that it's 1 bathtub diagonal, give or take 10^-942. I won't speculate further.
 
 ## Asking
 `giraffes DISTANCE [UNIT]` takes two expressions, and the unit is giraffes if you leave it out. An
@@ -57,6 +57,7 @@ The prover has no real numbers, so "whatever" means every rational continuation.
 limit of those.
 
 **Only tested:** that the streams take those steps in the right order, read no more than they need,
-end when they're rational and give up otherwise; square roots and pi; reading expressions; printing,
-including the "give or take"; and speed. Random formulas are compared with exact algebra
-(src/expansion.tests), and runs of 3,000 terms with Python's integers (test/reference.py).
+end when they're rational and give up otherwise; making the reported interval from those bounds;
+square roots and pi; reading expressions; printing; and speed. Random formulas are compared with
+exact algebra (src/expansion.tests), and runs of 3,000 terms with Python's integers
+(test/reference.py).
