@@ -1,5 +1,7 @@
 // These tests run the real main on a simulated machine.
 import server/scenarios { CommandResult, run_command, start_command }
+import ./model
+import ./units { Unit }
 
 fn with_tool(scene: fn()) { scenarios.run(main, autostart: false, scene) }
 
@@ -93,5 +95,34 @@ test "the catalogue is listed" with scenarios {
   with_tool(() => {
     expect run_command("--units").stdout.contains("\nfoot (ft)          12 in\n")
     expect run_command("--units 12km").exit_code == 2
+  })
+}
+
+test "every unit has its length" with scenarios {
+  with_tool(() => {
+    for unit in Unit.all {
+      expect run_command("--plain -n 40 {unit.name} meter")
+        == printed(model.meters_in(unit).plain_lines(40))
+    }
+  })
+}
+
+test "every symbol and irregular plural names the right unit" with scenarios {
+  names = [
+    ("m", "meter"),
+    ("mm", "millimeter"),
+    ("cm", "centimeter"),
+    ("km", "kilometer"),
+    ("in", "inch"),
+    ("ft", "foot"),
+    ("yd", "yard"),
+    ("mi", "mile"),
+    ("inches", "inch"),
+    ("feet", "foot"),
+  ]
+  with_tool(() => {
+    for (short, long) in names {
+      expect run_command("--plain {short} {long}") == printed(["1 1/1", "exact"])
+    }
   })
 }

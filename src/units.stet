@@ -43,3 +43,8 @@ test "no two units share a name" {
   expect find(unit.singular) == unit and find(unit.plural) == unit
   expect unit.symbol.is_empty() or find(unit.symbol) == unit
 }
+
+test "a plural is its own unit's name with an s" {
+  unit = each(Unit.all)
+  expect unit is :inch | :foot or unit.plural == "{unit.singular}s"
+}
