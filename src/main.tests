@@ -1,6 +1,8 @@
 // These tests run the real main on a simulated machine.
 import server/scenarios { CommandResult, run_command, start_command }
-import ./model
+import ./fraction { Operator }
+import ./model { Number }
+import ./typing { Amount, Numeral }
 import ./units { Unit }
 
 fn with_tool(scene: fn()) { scenarios.run(main, autostart: false, scene) }
@@ -123,6 +125,108 @@ test "every symbol and irregular plural names the right unit" with scenarios {
   with_tool(() => {
     for (short, long) in names {
       expect run_command("--plain {short} {long}") == printed(["1 1/1", "exact"])
+    }
+  })
+}
+
+const compared_terms = 12
+
+// Checks the last line of an answer that didn't settle.
+fn check_bounds(line: Str, answer: Number) {
+  ["between", low, high] = line.words().list() else { panic("it has no interval: {line}") }
+  expect model.read_fraction(low).compare(answer.high) <= 0
+  expect model.read_fraction(high).compare(answer.low) >= 0
+}
+
+fn ask(distance: Amount, unit: Amount, is_length: Bool, effort: Int) -> (CommandResult, Number?) {
+  (dividend, divisor) = (distance.typed(is_length), unit.typed(is_length))
+  (
+    run_command("--plain -n {compared_terms} -e {effort} -- '{dividend.text}' '{divisor.text}'"),
+    dividend.combine(:divide, divisor).value,
+  )
+}
+
+// With this much effort, the command has to settle every term that the model does.
+fn check_answer(distance: Amount, unit: Amount, is_length: Bool) {
+  (result, value) = ask(distance, unit, is_length, effort: 200)
+  answer = value else {
+    is_refused = result.exit_code == 1 and result.stdout == "" and is_bad_arithmetic(result.stderr)
+    expect is_refused or result == printed(["unbounded"], exit_code: 3)
+    return
+  }
+
+  var expected = answer.plain_lines(compared_terms)
+  if expected.last() is some("exact" | "more") {
+    expect result == printed(expected)
+  } else {
+    ending = result.stdout.lines().last() else ""
+    check_bounds(ending, answer)
+    expected.push(ending)
+    expect result == printed(expected, exit_code: 3)
+  }
+}
+
+fn is_bad_arithmetic(message: Str) -> Bool {
+  message.contains("can't divide by zero")
+    or message.contains("a negative number has no square root")
+}
+
+test "a typed question gets the model's answer" (distance: Amount, unit: Amount, is_length: Bool)
+    with scenarios {
+  with_tool(() => check_answer(distance, unit, is_length))
+}
+
+// Random amounts seldom cancel, and it's those that leave a term unsettled.
+test "a typed question whose parts cancel gets the model's answer" (
+  kept: Amount,
+  canceled: Amount,
+  is_sum: Bool,
+) with scenarios {
+  (operator, inverse) = if is_sum {
+    (Operator.add, Operator.subtract)
+  } else {
+    (Operator.multiply, Operator.divide)
+  }
+
+  with_tool(
+    () => check_answer(:chain(kept, operator, canceled, inverse, canceled), :unit(:foot), true)
+  )
+}
+
+test "every small question with pi or a root gets the model's answer" with scenarios {
+  three = Numeral { digits: 3, places: 0 }
+  leaves: [Amount; 4] = [:number(three), :pi, :root(three), :unit(:elevator_diagonal)]
+  (operator, divisor) = (each(Operator.all), each(leaves))
+  with_tool(() => {
+    for left in leaves {
+      for right in leaves {
+        check_answer(:combined(left, operator, right), divisor, true)
+      }
+    }
+  })
+}
+
+type LittleEffort = Int where 0 <= it <= 4
+
+test "a typed question gets true terms and bounds with little effort" (
+  distance: Amount,
+  unit: Amount,
+  effort: LittleEffort,
+) with scenarios {
+  with_tool(() => {
+    (result, value) = ask(distance, unit, true, effort)
+    lines = result.stdout.lines()
+    answer = value else {
+      expect result.stdout is "" | "unbounded\n"
+      return
+    }
+
+    expected = answer.plain_lines(compared_terms)
+    if result.exit_code != 3 {
+      expect result == printed(expected)
+    } else if result.stdout != "unbounded\n" {
+      expect lines[..lines.size - 1].join("\n") == expected.first_items(lines.size - 1).join("\n")
+      check_bounds(lines[lines.size - 1], answer)
     }
   })
 }

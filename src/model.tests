@@ -151,3 +151,14 @@ pub fn Number.plain_lines(self, max_terms: Size) -> List<Text> {
 
   lines + ["more"]
 }
+
+// Reads P/Q, as --plain prints it.
+pub fn read_fraction(text: Str) -> Exact {
+  [some(top), some(bottom)] = text.split('/')
+      .map(part => big.Integer.parse_decimal(part, max_digits: 100_000)) else {
+    panic("it isn't a fraction")
+  }
+
+  expect bottom.sign() > 0
+  Exact { top, bottom }
+}
