@@ -15,9 +15,13 @@ import ./units { Unit }
 const digits = ascii_set("0123456789")
 const letters = ascii_set_where(c => c is 'a'..='z' | 'A'..='Z')
 
+// This protects the stack. It's counted by hand, because `max_depth` would also count the levels in
+// a unit's definition, which the user didn't write.
+const deepest_nesting = 200
+
 pub fn parse(text: Str) -> Quantity fails scan.ParseError {
   var input = scan.new(text)
-  total = parse_sum(edit input) catch TooDeep {} { fail input.error("this is nested too deeply") }
+  total = parse_sum(edit input, depth: 0)
   if input.skip_to_token() is not none { fail input.error("expected +, -, * or /") }
   total
 }
@@ -27,12 +31,12 @@ fn length_of(unit: Unit) -> Quantity {
   parse(unit.definition) catch _ { panic("the catalogue's definitions are valid") }
 }
 
-fn parse_sum(edit input: Scanner) -> Quantity {
-  var added: List<Quantity> = [parse_product(edit input)], subtracted = List<Quantity>()
+fn parse_sum(edit input: Scanner, depth: Size) -> Quantity {
+  var added: List<Quantity> = [parse_product(edit input, depth)], subtracted = List<Quantity>()
   while input.skip_to_token() is some('+' | '-') {
     at = input.offset()
     is_added = input.next() == '+'
-    part = parse_product(edit input)
+    part = parse_product(edit input, depth)
     blame(input, at, () => quantity.check_dimensions(added[0].dimension, part.dimension))
     if is_added { added.push(part) } else { subtracted.push(part) }
   }
@@ -40,13 +44,13 @@ fn parse_sum(edit input: Scanner) -> Quantity {
   gather(added, :add, subtracted, :subtract)
 }
 
-fn parse_product(edit input: Scanner) -> Quantity {
-  var factors: List<Quantity> = [parse_factor(edit input)], divisors = List<Quantity>()
+fn parse_product(edit input: Scanner, depth: Size) -> Quantity {
+  var factors: List<Quantity> = [parse_factor(edit input, depth)], divisors = List<Quantity>()
   loop {
     if input.eat_token("*") {
-      factors.push(parse_factor(edit input))
+      factors.push(parse_factor(edit input, depth))
     } else if input.eat_token("/") {
-      divisors.push(parse_factor(edit input))
+      divisors.push(parse_factor(edit input, depth))
     } else if input.skip_to_token() is some(next) and letters.has(next) {
       factors.push(parse_unit(edit input))
     } else {
@@ -71,37 +75,37 @@ fn gather(
   }
 }
 
-fn parse_factor(edit input: Scanner) -> Quantity {
-  max_depth 200
+fn parse_factor(edit input: Scanner, depth: Size) -> Quantity {
+  if depth == deepest_nesting { fail input.error("this is nested too deeply") }
 
   next = input.skip_to_token()
   at = input.offset()
-  if input.eat("-") { return parse_factor(edit input).negated() }
+  if input.eat("-") { return parse_factor(edit input, depth + 1).negated() }
   if input.eat_keyword("pi", letters) { return Quantity.number(:pi(0)) }
   if input.eat_keyword("sqrt", letters) {
-    square = parse_group(edit input)
+    square = parse_group(edit input, depth + 1)
     return blame(input, at, () => square.square_root())
   }
 
   if input.eat_keyword("diagonal", letters) {
     input.expect_token("(")
-    var sides: List<Quantity> = [parse_sum(edit input)]
-    while input.eat_token(",") { sides.push(parse_sum(edit input)) }
+    var sides: List<Quantity> = [parse_sum(edit input, depth + 1)]
+    while input.eat_token(",") { sides.push(parse_sum(edit input, depth + 1)) }
     input.expect_token(")")
     return blame(input, at, () => quantity.diagonal(sides))
   }
 
   match next {
-    some('(') => parse_group(edit input)
+    some('(') => parse_group(edit input, depth + 1)
     some('0'..='9' | '.') => parse_number(edit input)
     some(c) if letters.has(c) => parse_unit(edit input)
     else => fail input.error("expected a number or a unit")
   }
 }
 
-fn parse_group(edit input: Scanner) -> Quantity {
+fn parse_group(edit input: Scanner, depth: Size) -> Quantity {
   input.expect_token("(")
-  inner = parse_sum(edit input)
+  inner = parse_sum(edit input, depth)
   input.expect_token(")")
   inner
 }

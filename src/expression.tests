@@ -60,6 +60,17 @@ test "a mistake is pointed out where it is" {
   expect complaint("(".repeat(300)) == "201: this is nested too deeply"
 }
 
+test "a unit's own definition doesn't count as nesting" {
+  deepest = "(".repeat(199) + each(Unit.all).singular + ")".repeat(199)
+  expect complaint(deepest) == "accepted"
+  expect complaint("({deepest})") == "201: this is nested too deeply"
+}
+
+test "every kind of nesting is limited" {
+  opening = each("-", "(", "sqrt(", "diagonal(", "diagonal(1, ", "(1 + ", "(1 * ", "(1 / ")
+  expect complaint(opening.repeat(300)).ends_with(": this is nested too deeply")
+}
+
 test "damaged text is read or refused, without a panic" (position: u8, replacement: Char?) {
   text = "-2.5 * (diagonal(3 km, 1/2 mi) + sqrt(2) blue-whales) / pi"
   at = position % text.size
