@@ -114,6 +114,8 @@ pub fn Integer.floor_divide(self, divisor: Integer) -> (Integer, Integer) {
 // Rounds down.
 pub fn Integer.square_root(self) -> Integer {
   require not @is_negative
+  claim result.value() >= 0
+  claim result.value() * result.value() <= @value() < (result.value() + 1) * (result.value() + 1)
 
   signed(false, @magnitude.square_root())
 }

@@ -181,8 +181,16 @@ pub fn Natural.plus_product(take self, long: Natural, short: Natural) -> Natural
 
 // The value of the limbs from `start` up, of which there may be three.
 fn Natural.top(self, start: Size) -> i128 {
+  claim if start <= @limbs.size { result == value_of(@limbs[start..]) }
+
   var top: i128 = 0
-  for at in reverse start..@limbs.size { top = top * base + @limbs[at] }
+  for at in reverse start..@limbs.size {
+    invariant if at <= @limbs.size { top == value_of(@limbs[at..]) }
+
+    proof value_splits(@limbs[at..], 1)
+    top = top * base + @limbs[at]
+  }
+
   top
 }
 
@@ -225,12 +233,21 @@ pub fn Natural.divide(take self, divisor: Natural) -> (Natural, Natural) {
 
 // Returns the square root, rounded down, by Newton's method from above.
 pub fn Natural.square_root(self) -> Natural {
+  claim result.value() * result.value() <= @value() < (result.value() + 1) * (result.value() + 1)
+
   if @is_zero() { return zero }
 
   half = (@limbs.size - 1) / 2
-  var root = zero.plus_row(Natural(u64(@top(2 * half)).isqrt() + 1), 1, half)
+  leading = Int(@top(2 * half)).isqrt() + 1
+  var root = zero.plus_row(Natural(u64(leading)), 1, half)
+  proof root_starts_high(@limbs, half, leading)
   loop {
-    next = (copy self).divide(root).0.plus(root).divide(Natural(2)).0
+    invariant @value() < (root.value() + 1) * (root.value() + 1)
+
+    quotient = (copy self).divide(root).0
+    spec exact_quotient = quotient.value()
+    next = quotient.plus(root).divide(Natural(2)).0
+    proof newton_step(@value(), root.value(), exact_quotient, next.value())
     if not next.is_below(root) { return root }
     root = next
   }

@@ -40,3 +40,26 @@ proof fn shorter_is_smaller(first: Natural, second: Natural) {
     places_multiply(first.limbs.size, second.limbs.size - 1 - first.limbs.size)
   }
 }
+
+proof fn root_starts_high(limbs: [Limb], half: Int, leading: Int) {
+  require 0 <= 2 * half <= limbs.size, leading >= 1
+  require value_of(limbs[2 * half..]) < leading * leading
+  claim value_of(limbs) < (leading * place(half) + 1) * (leading * place(half) + 1)
+
+  value_splits(limbs, 2 * half)
+  places_multiply(half, half)
+  mul_monotonic(value_of(limbs[2 * half..]) + 1, leading * leading, place(2 * half))
+}
+
+// The average of a guess and its quotient is never below the root, and is below any guess that's
+// too high.
+proof fn newton_step(square: Int, guess: Int, quotient: Int, next: Int) {
+  require guess > 0, quotient * guess <= square < (quotient + 1) * guess
+  require quotient >= 0, 2 * next <= guess + quotient <= 2 * next + 1
+  claim square < (next + 1) * (next + 1)
+  claim if next >= guess { guess * guess <= square }
+
+  prove (quotient + 1 - guess) * (quotient + 1 - guess) >= 0
+
+  product_grows(guess + quotient + 1, guess + quotient + 1, 2 * next + 2, 2 * next + 2)
+}
