@@ -27,10 +27,25 @@ pub fn Integer.new(n: Int) -> Integer {
 }
 
 // Returns none unless the text is one or more decimal digits.
-pub fn Integer.parse_digits(digits: Str) -> Integer? { signed(false, try Natural.parse(digits)) }
+pub fn Integer.parse_digits(digits: Str) -> Integer? {
+  claim if result is some(n) { n.value() == value_of_digits(digits, 10) }
+
+  signed(false, try Natural.parse(digits))
+}
 
 pub fn power_of_ten(exponent: Size) -> Integer {
-  Integer.parse_digits("1" + "0".repeat(exponent)) else panic("those are digits")
+  claim result.value() == Int(10).power(exponent)
+
+  digits = "1" + "0".repeat(exponent)
+  proof one_and_zeros(digits)
+  Integer.parse_digits(digits) else panic("those are digits")
+}
+
+proof fn one_and_zeros(digits: [u8]) {
+  require digits.size > 0, digits[0] == '1', every at in 1..digits.size { digits[at] == '0' }
+  claim value_of_digits(digits, 10) == Int(10).power(digits.size - 1)
+
+  if digits.size > 1 { one_and_zeros(digits[..digits.size - 1]) }
 }
 
 pub fn Integer.is_zero(self) -> Bool {
@@ -45,7 +60,21 @@ pub fn Integer.is_positive(self) -> Bool {
   not @is_negative and not @is_zero()
 }
 
-pub fn Integer.digit_count(self) -> Size { @magnitude.text().size }
+pub fn Integer.digit_count(self) -> Size {
+  claim result >= 1, @magnitude.value() < Int(10).power(result)
+  claim @is_zero() or Int(10).power(result - 1) <= @magnitude.value()
+
+  proof decimal_size(@magnitude.value())
+  @magnitude.text().size
+}
+
+proof fn decimal_size(n: Int) {
+  require n >= 0
+  claim decimal(n).size >= 1, n < Int(10).power(decimal(n).size)
+  claim n == 0 or Int(10).power(decimal(n).size - 1) <= n
+
+  if n >= 10 { decimal_size(n / 10) }
+}
 
 pub fn Integer.is_below(self, other: Integer) -> Bool {
   claim result == (@value() < other.value())
@@ -122,6 +151,8 @@ pub fn Integer.square_root(self) -> Integer {
 
 pub Integer is Shown {
   fn text(self) -> Text {
+    claim result == signed_decimal(@value())
+
     if @is_negative { "-{@magnitude}" } else { @magnitude.text() }
   }
 }

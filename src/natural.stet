@@ -255,11 +255,18 @@ pub fn Natural.square_root(self) -> Natural {
 
 // Returns none unless the text is one or more decimal digits.
 pub fn Natural.parse(digits: Str) -> Natural? {
+  claim if result is some(n) { n.value() == value_of_digits(digits, 10) }
+
   if digits.is_empty() { return none }
 
   var limbs = List<Limb>(), end = digits.size
   while end > 0 {
+    invariant 0 <= end <= digits.size
+    invariant value_of_digits(digits, 10)
+      == value_of_digits(digits.bytes[..end], 10) * place(limbs.size) + value_of(limbs)
+
     start = max(end - limb_digits, 0)
+    proof last_limb_splits(digits.bytes, start, end)
     limbs.push(u32(try digits.bytes[start..end].parse_digits(10)))
     end = start
   }
@@ -269,9 +276,18 @@ pub fn Natural.parse(digits: Str) -> Natural? {
 
 pub Natural is Shown {
   fn text(self) -> Text {
+    claim result == decimal(@value())
+
     top = @limbs.last() else return "0"
     var text = "{top}"
-    for limb in reverse @limbs[..@limbs.size - 1] { text.add("{limb.zero_pad(limb_digits)}") }
+    for at, limb in reverse @limbs[..@limbs.size - 1] {
+      invariant value_of(@limbs[at..]) > 0 and text == decimal(value_of(@limbs[at..]))
+
+      proof value_splits(@limbs[at..], 1)
+      proof limb_appends(value_of(@limbs[at + 1..]), limb)
+      text.add("{limb.zero_pad(limb_digits)}")
+    }
+
     text
   }
 }

@@ -63,3 +63,36 @@ proof fn newton_step(square: Int, guess: Int, quotient: Int, next: Int) {
 
   product_grows(guess + quotient + 1, guess + quotient + 1, 2 * next + 2, 2 * next + 2)
 }
+
+proof fn digits_split(digits: [u8], at: Int) {
+  require 0 <= at <= digits.size
+  claim value_of_digits(digits, 10)
+    == value_of_digits(digits[..at], 10) * Int(10).power(digits.size - at)
+      + value_of_digits(digits[at..], 10)
+
+  if at < digits.size { digits_split(digits[..digits.size - 1], at) }
+}
+
+proof fn last_limb_splits(digits: [u8], start: Int, end: Int) {
+  require 0 <= end <= digits.size, start == max(end - limb_digits, 0)
+  claim value_of_digits(digits[..end], 10)
+    == value_of_digits(digits[..start], 10) * base + value_of_digits(digits[start..end], 10)
+
+  digits_split(digits[..end], start)
+  prove Int(10).power(limb_digits) == base
+}
+
+proof fn digits_append(high: Int, low: Int, width: Int) {
+  require high > 0, width > 0, 0 <= low < Int(10).power(width)
+  decreases width
+  claim decimal(high * Int(10).power(width) + low) == decimal(high) + zero_padded(low, width)
+
+  if width > 1 { digits_append(high, low / 10, width - 1) }
+}
+
+proof fn limb_appends(high: Int, limb: Limb) {
+  require high > 0
+  claim decimal(high * base + limb) == decimal(high) + zero_padded(limb, limb_digits)
+
+  digits_append(high, limb, limb_digits)
+}
