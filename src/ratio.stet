@@ -27,3 +27,8 @@ pub spec fn Ratio.has_floor(self, whole: Int) -> Bool {
 pub spec fn Ratio.is_between(self, low: Ratio, high: Ratio) -> Bool {
   @bottom > 0 and low.is_at_most(self) and @is_at_most(high)
 }
+
+// Whether the two differ by less than 10^-places. (`power` gives 1 for a negative exponent.)
+pub spec fn Ratio.agrees_with(self, other: Ratio, places: Int) -> Bool {
+  @distance_to(other).is_below(ratio(Int(10).power(-places), Int(10).power(places)))
+}

@@ -1,8 +1,11 @@
 // What the command prints about an answer.
+part proofs/report
+
 import ./convergents { Convergents }
 import ./expansion { Expansion, Interval }
 import ./fraction { Fraction }
 import ./integer { Integer }
+import ./ratio { Ratio, ratio }
 import ./units { Unit }
 
 pub type Style = plain | pedantic(Question)
@@ -99,14 +102,34 @@ fn Question.describe(self, interval: Interval) -> Text {
   suspect = interval.suspect
     else return "I can prove that it's between {mixed(interval.low)} and {@amount(interval.high)}."
 
-  places = min(places_apart(suspect, interval.low), places_apart(suspect, interval.high))
+  places = certain_places(suspect, interval.low, interval.high)
   "I can prove that it's {@amount(suspect)}, give or take 10^{-places}. I won't speculate further."
 }
 
-// Returns an n such that the two differ by less than 10^-n.
+// Returns an n such that everything from `low` to `high` is the suspect, give or take 10^-n.
+fn certain_places(suspect: Fraction, low: Fraction, high: Fraction) -> Int {
+  require suspect.denominator.is_positive()
+  require low.denominator.is_positive(), high.denominator.is_positive()
+  claim every answer: Ratio {
+    if answer.is_between(low.value(), high.value()) { suspect.value().agrees_with(answer, result) }
+  }
+
+  (low_places, high_places) = (places_apart(suspect, low), places_apart(suspect, high))
+  places = min(low_places, high_places)
+  proof fewer_places_agree(suspect.value(), low.value(), low_places, places)
+  proof fewer_places_agree(suspect.value(), high.value(), high_places, places)
+  proof middle_agrees(suspect.value(), low.value(), high.value(), places)
+  places
+}
+
 fn places_apart(first: Fraction, second: Fraction) -> Int {
+  require first.denominator.is_positive(), second.denominator.is_positive()
+  claim first.value().agrees_with(second.value(), result)
+
   gap = first.combine(:subtract, second)
-  gap.denominator.digit_count() - 1 - gap.numerator.digit_count()
+  (above, below) = (gap.numerator.digit_count(), gap.denominator.digit_count())
+  proof digits_bound_ratio(first.value().distance_to(second.value()), above, below - 1)
+  below - 1 - above
 }
 
 fn Question.unit_name(self) -> Text {
