@@ -76,11 +76,23 @@ pub fn Corners.certain_term(self) -> Integer? {
 
 // Returns the whole number that the value is within a millionth of, if the corners show one.
 pub fn Corners.nearby_whole(self) -> Integer? {
+  claim if result is some(whole) {
+    every x: Ratio, y: Ratio {
+      if x.is_rest() and y.is_rest() {
+        @at(x, y).is_between(millionths(whole.value(), -1), millionths(whole.value(), 1))
+      }
+    }
+  }
+
   if not @is_bounded() { return none }
 
   nearest = @neither.round()
-  if @are_within(Piece.around(nearest)) { nearest } else { none }
+  if not @are_within(Piece.around(nearest)) { return none }
+  proof corners_fix_range(self, millionths(nearest.value(), -1), millionths(nearest.value(), 1))
+  nearest
 }
+
+spec fn millionths(whole: Int, extra: Int) -> Ratio { ratio(whole * 1_000_000 + extra, 1_000_000) }
 
 fn Corners.are_within(self, piece: Piece) -> Bool { @all(corner => piece.contains(corner)) }
 
