@@ -7,6 +7,12 @@ pub spec fn ratio(top: Int, bottom: Int) -> Ratio { Ratio { top, bottom } }
 // The same number, with a common factor.
 pub spec fn Ratio.scaled(self, factor: Int) -> Ratio { ratio(@top * factor, @bottom * factor) }
 
+// Whether they differ only by a common factor, which may be negative. 0/0 is only the same as
+// itself.
+pub spec fn Ratio.is_same(self, other: Ratio) -> Bool {
+  @top * other.bottom == other.top * @bottom and (self == ratio(0, 0)) == (other == ratio(0, 0))
+}
+
 // The comparisons and `distance_to` are for positive denominators.
 pub spec fn Ratio.is_below(self, other: Ratio) -> Bool { @top * other.bottom < other.top * @bottom }
 
@@ -19,6 +25,13 @@ pub spec fn Ratio.distance_to(self, other: Ratio) -> Ratio {
 
 // Whether it's from 1 to infinity (1/0), as the rest of a stream is.
 pub spec fn Ratio.is_rest(self) -> Bool { @top >= @bottom >= 0 and @top > 0 }
+
+// Whether it's what a stream should have left after a piece: infinity if the stream has ended, and
+// otherwise a number above 1. Its two parts may both be negative.
+pub spec fn Ratio.is_tail(self, has_ended: Bool) -> Bool {
+  if has_ended { return @bottom == 0 and @top != 0 }
+  @top > @bottom > 0 or @top < @bottom < 0
+}
 
 pub spec fn Ratio.has_floor(self, whole: Int) -> Bool {
   @bottom > 0 and whole * @bottom <= @top < (whole + 1) * @bottom

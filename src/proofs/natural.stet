@@ -41,6 +41,25 @@ proof fn shorter_is_smaller(first: Natural, second: Natural) {
   }
 }
 
+pub proof fn equal_values_are_equal(first: Natural, second: Natural) {
+  claim if first.value() == second.value() { first == second }
+
+  shorter_is_smaller(first, second)
+  shorter_is_smaller(second, first)
+  if first.value() == second.value() { limbs_are_unique(first.limbs, second.limbs) }
+}
+
+proof fn limbs_are_unique(first: [Limb], second: [Limb]) {
+  require first.size == second.size, value_of(first) == value_of(second)
+  claim first == second
+
+  if first.size > 0 {
+    top = first.size - 1
+    prove first[top] == second[top]
+    limbs_are_unique(first[..top], second[..top])
+  }
+}
+
 proof fn root_starts_high(limbs: [Limb], half: Int, leading: Int) {
   require 0 <= 2 * half <= limbs.size, leading >= 1
   require value_of(limbs[2 * half..]) < leading * leading
