@@ -12,7 +12,7 @@ part proofs/corners
 import ./fraction { Fraction, Operator, infinity }
 import ./integer { Integer, one }
 import ./piece { Piece }
-import ./ratio { Ratio, ratio }
+import ./ratio { Ratio, ratio, same_is_transitive, weighing_keeps_same }
 
 pub type Side = left | right
 
@@ -22,6 +22,28 @@ pub data Corners { neither: Fraction, left: Fraction, right: Fraction, both: Fra
 // The function's value, if the rests of the two inputs are x and y.
 pub spec fn Corners.at(self, x: Ratio, y: Ratio) -> Ratio {
   blend(blend(@neither.value(), @left.value(), x), blend(@right.value(), @both.value(), x), y)
+}
+
+// Whether it makes no difference what's left of this input.
+pub spec fn Corners.ignores(self, side: Side) -> Bool {
+  match side {
+    :left => @left.value() == @neither.value() and @both.value() == @right.value()
+    :right => @right.value() == @neither.value() and @both.value() == @left.value()
+  }
+}
+
+// Whether each corner could be what's left after a piece.
+pub spec fn Corners.are_tails(self) -> Bool {
+  is_tail(@neither) and is_tail(@left) and is_tail(@right) and is_tail(@both)
+}
+
+spec fn is_tail(corner: Fraction) -> Bool { corner.value().top > corner.value().bottom >= 0 }
+
+// Whether each corner is in the range of a piece with these parts.
+pub spec fn Corners.are_in(self, low: Int, width: Int, scale: Int) -> Bool {
+  every corner in @values() {
+    low * corner.bottom <= scale * corner.top < (low + width) * corner.bottom
+  }
 }
 
 spec fn blend(at_infinity: Ratio, at_one: Ratio, input: Ratio) -> Ratio {
@@ -66,6 +88,8 @@ pub fn Corners.certain_term(self) -> Integer? {
     }
   }
 
+  claim if result is some(term) { @are_in(term.value(), 1, 1) }
+
   if not @is_bounded() { return none }
 
   term = @neither.floor()
@@ -83,6 +107,8 @@ pub fn Corners.nearby_whole(self) -> Integer? {
       }
     }
   }
+
+  claim if result is some(whole) { @are_in(whole.value() * 1_000_000 - 1, 2, 1_000_000) }
 
   if not @is_bounded() { return none }
 
@@ -137,6 +163,10 @@ pub fn Corners.absorb(edit self, side: Side, piece: Piece) {
     }
   }
 
+  claim every other: Side {
+    if other != side and (old self).ignores(other) { @ignores(other) }
+  }
+
   match side {
     :left => {
       move_ends(edit @neither, edit @left, piece)
@@ -181,6 +211,10 @@ pub fn Corners.end(edit self, side: Side) {
     }
   }
 
+  claim every other: Side {
+    if other == side or (old self).ignores(other) { @ignores(other) }
+  }
+
   match side {
     :left => (@left, @both) = (@neither, @right)
     :right => (@right, @both) = (@neither, @left)
@@ -193,6 +227,10 @@ pub fn Corners.normalize_signs(edit self) {
     @at(x, y) == (old self).at(x, y) or @at(x, y) == (old self).at(x, y).scaled(-1)
   }
 
+  claim every side: Side {
+    if (old self).ignores(side) { @ignores(side) }
+  }
+
   if @all(corner => corner.denominator.is_negative) {
     self = @map(corner => Fraction(corner.numerator.negated(), corner.denominator.negated()))
   }
@@ -203,6 +241,14 @@ pub fn Corners.emit(edit self, piece: Piece) {
   claim every x: Ratio, y: Ratio {
     piece.followed_by(@at(x, y))
       == (old self).at(x, y).scaled(piece.width.value() * piece.scale.value())
+  }
+
+  claim every side: Side {
+    if (old self).ignores(side) { @ignores(side) }
+  }
+
+  claim if (old self).are_in(piece.low.value(), piece.width.value(), piece.scale.value()) {
+    @are_tails()
   }
 
   self = @map(corner => piece.rest_of(corner))

@@ -1,4 +1,5 @@
 // Fractions as mathematics has them, for claims to be written in. None of this is compiled.
+part proofs/ratio
 
 pub spec data Ratio { top: Int, bottom: Int }
 
@@ -11,6 +12,11 @@ pub spec fn Ratio.scaled(self, factor: Int) -> Ratio { ratio(@top * factor, @bot
 // itself.
 pub spec fn Ratio.is_same(self, other: Ratio) -> Bool {
   @top * other.bottom == other.top * @bottom and (self == ratio(0, 0)) == (other == ratio(0, 0))
+}
+
+// The same number, with any minus sign on top. Infinity is positive.
+pub spec fn Ratio.upright(self) -> Ratio {
+  if @bottom < 0 or (@bottom == 0 and @top < 0) { ratio(-@top, -@bottom) } else { self }
 }
 
 // The comparisons and `distance_to` are for positive denominators.

@@ -74,3 +74,44 @@ proof fn corners_fix_rest(before: Corners, after: Corners, piece: Piece, factor:
     )
   }
 }
+
+pub proof fn at_keeps_same(known: Corners, x: Ratio, y: Ratio, same_x: Ratio, same_y: Ratio) {
+  require x.is_same(same_x), y.is_same(same_y)
+  claim known.at(x, y).is_same(known.at(same_x, same_y))
+
+  (infinite, nothing) = (ratio(1, 0), ratio(0, 1))
+  (left_top, left_bottom) = (known.at(infinite, y), known.at(nothing, y))
+  prove known.at(x, y) == x.weigh(left_top, left_bottom)
+  prove known.at(same_x, y) == same_x.weigh(left_top, left_bottom)
+  weighing_keeps_same(x, same_x, left_top, left_bottom)
+  (right_top, right_bottom) = (known.at(same_x, infinite), known.at(same_x, nothing))
+  prove known.at(same_x, y) == y.weigh(right_top, right_bottom)
+  prove known.at(same_x, same_y) == same_y.weigh(right_top, right_bottom)
+  weighing_keeps_same(y, same_y, right_top, right_bottom)
+  same_is_transitive(known.at(x, y), known.at(same_x, y), known.at(same_x, same_y))
+}
+
+proof fn blend_keeps_tail(at_infinity: Ratio, at_one: Ratio, input: Ratio) {
+  require at_infinity.top > at_infinity.bottom >= 0, at_one.top > at_one.bottom >= 0
+  require input.top > input.bottom >= 0, input.bottom > 0 or at_one == at_infinity
+
+  spec blended = blend(at_infinity, at_one, input)
+  claim blended.top > blended.bottom >= 0
+  claim (blended.bottom == 0) == (at_infinity.bottom == 0 and at_one.bottom == 0)
+}
+
+// An input that hasn't ended is strictly between 1 and infinity, so every corner has a say. That's
+// how an operation knows that it has ended as soon as it has given its last piece.
+pub proof fn corners_fix_tail(known: Corners, x: Ratio, y: Ratio) {
+  require known.are_tails(), x.top > x.bottom >= 0, y.top > y.bottom >= 0
+  require x.bottom > 0 or known.ignores(:left), y.bottom > 0 or known.ignores(:right)
+  claim known.at(x, y).is_tail(known.is_infinite())
+
+  blend_keeps_tail(known.neither.value(), known.left.value(), x)
+  blend_keeps_tail(known.right.value(), known.both.value(), x)
+  blend_keeps_tail(
+    blend(known.neither.value(), known.left.value(), x),
+    blend(known.right.value(), known.both.value(), x),
+    y,
+  )
+}
