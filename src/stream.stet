@@ -1,16 +1,99 @@
 // Numbers as lazy streams: a tree of Gosper's operations, with a source at each leaf.
-import ./corners { Corners, Side }
+part proofs/stream
+
+import ./corners { Corners, Side, at_keeps_same, corners_fix_tail }
 import ./fraction { Operator }
+import ./guess { Guess }
 import ./integer { Integer }
 import ./piece { Piece }
-import ./source { Source }
+import ./ratio {
+  Ratio, ratio, same_is_transitive, same_keeps_tail, scaling_keeps_same, weighing_keeps_same,
+}
+import ./source { Irrational, Source }
 
 pub type Stream = source(Source) | operation(Box<Operation>)
 
 pub type Operation { corners: Corners, left: Input, right: Input, last_read: Side = :right }
+  claim every guess: Guess {
+    if admits(@left, @right, guess) { view(@corners, @left, @right, guess).is_sound() }
+  }
 
 // Until an input has begun it could be anything, and the corners say nothing about the result.
 type Input { stream: Stream, has_begun: Bool = false }
+
+pub spec fn Stream.irrationals(self) -> [Irrational] {
+  match self {
+    :source(source) => source.irrationals()
+    :operation(inner) => inner.left.stream.irrationals() + inner.right.stream.irrationals()
+  }
+}
+
+// Whether each stand-in agrees with all that has been read from its source.
+pub spec fn Stream.admits(self, guess: Guess) -> Bool {
+  match self {
+    :source(source) => source.admits(guess.stand_in())
+    :operation(inner) =>
+      inner.left.stream.admits(guess.left()) and inner.right.stream.admits(guess.right())
+  }
+}
+
+// The value of what hasn't been given out yet.
+pub spec fn Stream.value(self, guess: Guess) -> Ratio {
+  match self {
+    :source(source) => source.value(guess.stand_in())
+    :operation(inner) => View {
+      corners: inner.corners,
+      left: inner.left.reading(inner.left.stream.value(guess.left())),
+      right: inner.right.reading(inner.right.stream.value(guess.right())),
+    }.value()
+  }
+}
+
+pub spec fn Operation.irrationals(self) -> [Irrational] {
+  @left.stream.irrationals() + @right.stream.irrationals()
+}
+
+pub spec fn Operation.admits(self, guess: Guess) -> Bool { admits(@left, @right, guess) }
+
+pub spec fn Operation.value(self, guess: Guess) -> Ratio { @view(guess).value() }
+
+// Where a stream or an operation stands, for one guess.
+pub spec data State { is_admitted: Bool, value: Ratio, has_ended: Bool }
+
+spec fn Stream.state(self, guess: Guess) -> State {
+  State { is_admitted: @admits(guess), value: @value(guess), has_ended: @has_ended() }
+}
+
+pub spec fn Operation.state(self, guess: Guess) -> State {
+  State { is_admitted: @admits(guess), value: @value(guess), has_ended: @has_ended() }
+}
+
+// The piece was true, and the stream has ended just if nothing is left.
+pub spec fn State.follows(self, before: State, piece: Piece) -> Bool {
+  if not @is_admitted { return true }
+  before.is_admitted
+    and before.value.is_same(piece.followed_by(@value))
+    and @value.is_tail(@has_ended)
+}
+
+// Nothing was lost, and a division by zero was a real one.
+pub spec fn State.is_stopped(self, before: State, is_by_zero: Bool) -> Bool {
+  if not @is_admitted { return true }
+  before.is_admitted
+    and before.value.is_same(@value)
+    and if is_by_zero { @value.bottom == 0 } else { not @has_ended }
+}
+
+// Ordinary fraction arithmetic. A denominator of 0 means that there's a division by zero inside.
+pub spec fn arithmetic(x: Ratio, operator: Operator, y: Ratio) -> Ratio {
+  if x.bottom == 0 or y.bottom == 0 { return ratio(0, 0) }
+  match operator {
+    :add => ratio(x.top * y.bottom + y.top * x.bottom, x.bottom * y.bottom)
+    :subtract => ratio(x.top * y.bottom - y.top * x.bottom, x.bottom * y.bottom)
+    :multiply => ratio(x.top * y.top, x.bottom * y.bottom)
+    :divide => ratio(x.top * y.bottom, x.bottom * y.top)
+  }
+}
 
 // How many more pieces may be read from endless sources. Finite ones are free, so that arithmetic
 // on fractions is never cut short.
@@ -29,10 +112,19 @@ fn Effort.charge(edit self, piece: Piece) {
 pub type Stop = out_of_effort | division_by_zero
 
 pub fn Stream.combine(take self, operator: Operator, take other: Stream) -> Stream {
+  claim result.irrationals() == @irrationals() + other.irrationals()
+  claim every guess: Guess {
+    result.admits(guess) == (@admits(guess.left()) and other.admits(guess.right()))
+      and result.value(guess)
+        == arithmetic(@value(guess.left()), operator, other.value(guess.right()))
+  }
+
   :operation(Box.of(Operation(self, operator, other)))
 }
 
 pub fn Stream.endless_sources(self) -> Size {
+  claim result == @irrationals().size
+
   match self {
     :source(source) => Int(source.is_endless())
     :operation(inner) => inner.left.stream.endless_sources() + inner.right.stream.endless_sources()
@@ -48,6 +140,16 @@ fn Stream.has_ended(self) -> Bool {
 }
 
 fn Stream.next_piece(edit self, edit effort: Effort) -> Piece {
+  claim not (old self).has_ended()
+  claim @irrationals() == (old self).irrationals()
+  claim every guess: Guess {
+    if succeeds {
+      @state(guess).follows((old self).state(guess), result)
+    } else {
+      @state(guess).is_stopped((old self).state(guess), is_by_zero: fails :division_by_zero)
+    }
+  }
+
   match edit self {
     :source(source) if source.is_endless() => {
       if effort.reads_left == 0 { fail Stop.out_of_effort }
@@ -77,17 +179,45 @@ pub fn Operation.known_corners(self) -> read Corners? {
 // Reads the inputs until the next term is certain. If the effort runs out, nothing is lost, and a
 // later call carries on.
 pub fn Operation.next_term(edit self, edit effort: Effort) -> Integer {
+  claim @irrationals() == (old self).irrationals()
+  claim every guess: Guess {
+    if succeeds {
+      @state(guess).follows((old self).state(guess), Piece.term(result))
+    } else {
+      @state(guess).is_stopped((old self).state(guess), is_by_zero: fails :division_by_zero)
+    }
+  }
+
   @next_piece(edit effort, only_terms: true).low
 }
 
 fn Operation.next_piece(edit self, edit effort: Effort, only_terms: Bool) -> Piece {
   require not @has_ended()
+  claim if succeeds and only_terms { result.width.value() == 1 and result.scale.value() == 1 }
+  claim @irrationals() == (old self).irrationals()
+  claim every guess: Guess {
+    if succeeds {
+      @state(guess).follows((old self).state(guess), result)
+    } else {
+      @state(guess).is_stopped((old self).state(guess), is_by_zero: fails :division_by_zero)
+    }
+  }
 
   if not @left.has_begun { @read(:left, edit effort) }
   if not @right.has_begun { @read(:right, edit effort) }
   loop {
+    invariant @left.has_begun and @right.has_begun and not @has_ended()
+    invariant @irrationals() == (old self).irrationals()
+    invariant every guess: Guess {
+      if @admits(guess) {
+        (old self).admits(guess) and (old self).value(guess).is_same(@value(guess))
+      }
+    }
+
     if certain_piece(@corners, only_terms) is some(piece) {
+      spec before = self
       @corners.emit(piece)
+      proof giving_keeps_value(before, @corners, piece)
       return piece
     }
 
@@ -99,6 +229,11 @@ fn Operation.next_piece(edit self, edit effort: Effort, only_terms: Bool) -> Pie
 // operation that reads it, whose own terms may not depend on which. So it says "very nearly 2" in
 // place of a term, and goes on to narrow that down in the same way.
 fn certain_piece(known: Corners, only_terms: Bool) -> Piece? {
+  claim if result is some(piece) {
+    known.are_in(piece.low.value(), piece.width.value(), piece.scale.value())
+      and if only_terms { piece.width.value() == 1 and piece.scale.value() == 1 }
+  }
+
   if known.certain_term() is some(term) { return Piece.term(term) }
   if only_terms { none } else { Piece.around(try known.nearby_whole()) }
 }
@@ -110,11 +245,33 @@ fn Operation.side_to_read(self) -> Side {
 }
 
 fn Operation.read(edit self, side: Side, edit effort: Effort) {
+  claim @irrationals() == (old self).irrationals()
+  claim if succeeds {
+    not @has_ended()
+      and @left.has_begun == (old @left.has_begun or side is :left)
+      and @right.has_begun == (old @right.has_begun or side is :right)
+  }
+
+  claim if fails :out_of_effort { @corners == old @corners }
+  claim every guess: Guess {
+    if @admits(guess) {
+      (old self).admits(guess)
+        and (old self).value(guess).is_same(@value(guess))
+        and if fails :division_by_zero { @value(guess).bottom == 0 }
+    }
+  }
+
   edit input = if side is :left { @left } else { @right }
-  @corners.absorb(side, input.stream.next_piece(edit effort))
+  piece = input.stream.next_piece(edit effort) catch stop {
+    proof stopping_keeps_value(old self, @left, @right, side)
+    fail stop
+  }
+
+  @corners.absorb(side, piece)
   input.has_begun = true
   if input.stream.has_ended() { @corners.end(side) }
-  if @corners.is_infinite() { fail Stop.division_by_zero }
   @corners.normalize_signs()
+  proof reading_keeps_value(old self, @corners, @left, @right, side, piece)
+  if @corners.is_infinite() { fail Stop.division_by_zero }
   @last_read = side
 }

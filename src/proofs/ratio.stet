@@ -27,6 +27,8 @@ pub proof fn factors_make_same(x: Ratio, y: Ratio, x_factor: Int, y_factor: Int)
 
 pub proof fn same_is_transitive(x: Ratio, y: Ratio, z: Ratio) {
   require x.is_same(y), y.is_same(z)
+
+  about x.is_same(y), y.is_same(z)
   claim x.is_same(z)
 
   same_has_factors(x, y)
