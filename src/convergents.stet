@@ -7,7 +7,7 @@ import ./ratio { Ratio, ratio }
 pub type Convergents {
   pub readonly term_count: Size,
   pub readonly latest: Fraction,
-  previous: Fraction,
+  pub readonly previous: Fraction,
 }
   claim determinant(@latest.value(), @previous.value()) == if @term_count % 2 == 0 { 1 } else { -1 }
   claim if @term_count == 0 {
@@ -44,7 +44,7 @@ pub fn Convergents.push(edit self, term: Integer) {
     @answer(rest) == (old self).answer(ratio(term.value() * rest.top + rest.bottom, rest.top))
   }
 
-  claim @previous == old @latest
+  claim @previous == old @latest, @term_count == old @term_count + 1
 
   @previous.numerator = @previous.numerator.plus_product(@latest.numerator, term)
   @previous.denominator = @previous.denominator.plus_product(@latest.denominator, term)

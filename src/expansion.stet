@@ -1,23 +1,53 @@
 // An answer as it unfolds: its terms, their fractions, and what's known if a term won't settle.
-import ./convergents { Convergents }
+part proofs/expansion
+
+import ./convergents { Convergents, fractions_close_in }
 import ./fraction { Fraction }
+import ./guess { Guess }
 import ./integer { Integer }
-import ./stream { Effort, Operation, Stream }
+import ./ratio { Ratio, ratio, same_keeps_tail, weighing_keeps_same }
+import ./source { Irrational }
+import ./stream { Effort, Operation, State, Stream, arithmetic }
 
 pub type Expansion {
   quotient: Operation,
   endless_sources: Size,
   pub readonly convergents: Convergents,
+  pub readonly question: ProofOnly<Operation>,  // the quotient, before anything was read
 }
+  claim @quotient.irrationals() == @question.irrationals()
+  claim @endless_sources == @question.irrationals().size
+  claim every guess: Guess {
+    if @quotient.admits(guess) {
+      is_on_track(@question.value(guess).upright(), @convergents, @quotient.state(guess))
+    }
+  }
+
+// Whether the guess agrees with all that has been read so far.
+pub spec fn Expansion.admits(self, guess: Guess) -> Bool { @quotient.admits(guess) }
+
+// The answer to the question that was asked. Its denominator is 0 if the question divides by zero.
+pub spec fn Expansion.answer(self, guess: Guess) -> Ratio { @question.value(guess).upright() }
 
 // The answer is at least `low` and at most `high`. If the next term is stuck on the line between
 // two whole numbers, `suspect` is the fraction that would put it exactly there.
 pub data Interval { low: Fraction, high: Fraction, suspect: Fraction? }
 
 pub fn Expansion.new(take dividend: Stream, take divisor: Stream) -> Expansion {
+  claim result.convergents.term_count == 0
+  claim result.question.irrationals() == dividend.irrationals() + divisor.irrationals()
+  claim every guess: Guess {
+    result.admits(guess) == (dividend.admits(guess.left()) and divisor.admits(guess.right()))
+      and result.answer(guess)
+        == arithmetic(dividend.value(guess.left()), :divide, divisor.value(guess.right())).upright()
+  }
+
+  endless_sources = dividend.endless_sources() + divisor.endless_sources()
+  quotient = Operation(dividend, :divide, divisor)
   Expansion {
-    endless_sources: dividend.endless_sources() + divisor.endless_sources(),
-    quotient: Operation(dividend, :divide, divisor),
+    question: proof_only(quotient),
+    quotient,
+    endless_sources,
     convergents: Convergents(),
   }
 }
@@ -26,14 +56,57 @@ pub fn Expansion.new(take dividend: Stream, take divisor: Stream) -> Expansion {
 pub fn Expansion.is_finite(self) -> Bool { @endless_sources == 0 }
 
 // Whether the latest fraction is the answer itself.
-pub fn Expansion.is_exact(self) -> Bool { @quotient.has_ended() }
+pub fn Expansion.is_exact(self) -> Bool {
+  claim every guess: Guess {
+    if @admits(guess) {
+      result
+        == (@convergents.term_count > 0 and @answer(guess).is_same(@convergents.latest.value()))
+    }
+  } by {
+    ends_when_exact(@answer(guess), @convergents, @quotient.state(guess))
+  }
+
+  // A quotient that has failed by dividing by zero has ended too.
+  @convergents.term_count > 0 and @quotient.has_ended()
+}
 
 // Gives up after `effort` reads for each endless source, so that a long sum gets as far as a short
 // one does.
 pub fn Expansion.next_term(edit self, effort: u32) -> Integer {
+  claim identical(@question, old @question)
+  claim every guess: Guess {
+    if @admits(guess) { (old self).admits(guess) }
+  }
+
+  claim if fails { @convergents == old @convergents }
+  claim if fails :out_of_effort { not @is_finite() }
+  claim if fails :division_by_zero {
+    every guess: Guess {
+      if @admits(guess) { @answer(guess).bottom == 0 }
+    }
+  }
+
+  claim if succeeds {
+    @convergents.term_count == old @convergents.term_count + 1
+      and @convergents.previous == old @convergents.latest
+  }
+
+  claim if succeeds {
+    every guess: Guess {
+      if @admits(guess) {
+        @answer(guess).after_terms(old @convergents.term_count).has_floor(result.value())
+      }
+    }
+  }
+
   var allowance = Effort { reads_left: @endless_sources * effort }
-  term = @quotient.next_term(edit allowance)
+  term = @quotient.next_term(edit allowance) catch stop {
+    proof stopping_stays_on_track(old self, @quotient, is_by_zero: stop is :division_by_zero)
+    fail stop
+  }
+
   @convergents.push(term)
+  proof term_stays_on_track(old self, @quotient, @convergents, term)
   term
 }
 

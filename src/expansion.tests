@@ -120,7 +120,7 @@ fn check_expansion(dividend: Formula, divisor: Formula, effort: u32) -> Bool {
   answer = Formula.combined(dividend, :divide, divisor).value() else {
     _ = expansion.next_term(effort) catch stop {
       expect stop is :division_by_zero or not expansion.is_finite()
-      expect expansion.interval() is none
+      expect expansion.interval() is none and not expansion.is_exact()
       return true
     }
 

@@ -43,6 +43,16 @@ pub spec fn Ratio.has_floor(self, whole: Int) -> Bool {
   @bottom > 0 and whole * @bottom <= @top < (whole + 1) * @bottom
 }
 
+// What's left after this many steps of Euclid's algorithm. Its floor is the next term of the
+// number's continued fraction.
+pub spec fn Ratio.after_terms(self, count: Int) -> Ratio {
+  if count <= 0 { return self }
+  rest = @after_terms(count - 1)
+  if rest.bottom <= 0 { return rest }
+  left = rest.top % rest.bottom
+  ratio(rest.bottom, if left < 0 { left + rest.bottom } else { left })
+}
+
 pub spec fn Ratio.is_between(self, low: Ratio, high: Ratio) -> Bool {
   @bottom > 0 and low.is_at_most(self) and @is_at_most(high)
 }

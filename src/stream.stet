@@ -142,6 +142,7 @@ fn Stream.has_ended(self) -> Bool {
 fn Stream.next_piece(edit self, edit effort: Effort) -> Piece {
   claim not (old self).has_ended()
   claim @irrationals() == (old self).irrationals()
+  claim if fails :out_of_effort { @irrationals().size > 0 }
   claim every guess: Guess {
     if succeeds {
       @state(guess).follows((old self).state(guess), result)
@@ -180,6 +181,7 @@ pub fn Operation.known_corners(self) -> read Corners? {
 // later call carries on.
 pub fn Operation.next_term(edit self, edit effort: Effort) -> Integer {
   claim @irrationals() == (old self).irrationals()
+  claim if fails :out_of_effort { @irrationals().size > 0 }
   claim every guess: Guess {
     if succeeds {
       @state(guess).follows((old self).state(guess), Piece.term(result))
@@ -195,6 +197,7 @@ fn Operation.next_piece(edit self, edit effort: Effort, only_terms: Bool) -> Pie
   require not @has_ended()
   claim if succeeds and only_terms { result.width.value() == 1 and result.scale.value() == 1 }
   claim @irrationals() == (old self).irrationals()
+  claim if fails :out_of_effort { @irrationals().size > 0 }
   claim every guess: Guess {
     if succeeds {
       @state(guess).follows((old self).state(guess), result)
@@ -246,6 +249,7 @@ fn Operation.side_to_read(self) -> Side {
 
 fn Operation.read(edit self, side: Side, edit effort: Effort) {
   claim @irrationals() == (old self).irrationals()
+  claim if fails :out_of_effort { @irrationals().size > 0 }
   claim if succeeds {
     not @has_ended()
       and @left.has_begun == (old @left.has_begun or side is :left)

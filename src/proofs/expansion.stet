@@ -1,0 +1,99 @@
+// Why an expansion's terms are those that Euclid's algorithm finds in its answer.
+part of expansion
+
+spec fn is_on_track(answer: Ratio, found: Convergents, quotient: State) -> Bool {
+  rest = answer.after_terms(found.term_count)
+  rest == rest.upright()
+    and found.answer(rest) == answer
+    and rest.is_same(quotient.value)
+    and (found.term_count == 0 or rest.is_tail(quotient.has_ended))
+}
+
+proof fn ends_when_exact(answer: Ratio, found: Convergents, quotient: State) {
+  require is_on_track(answer, found, quotient)
+  claim if found.term_count > 0 { quotient.has_ended == answer.is_same(found.latest.value()) }
+
+  if found.term_count > 0 and not quotient.has_ended {
+    fractions_close_in(found, answer.after_terms(found.term_count))
+  }
+}
+
+proof fn stopping_stays_on_track(start: Expansion, quotient: Operation, is_by_zero: Bool) {
+  require not start.quotient.has_ended()
+  require every guess: Guess {
+    quotient.state(guess).is_stopped(start.quotient.state(guess), is_by_zero)
+  }
+
+  claim every guess: Guess {
+    if quotient.admits(guess) {
+      is_on_track(start.answer(guess), start.convergents, quotient.state(guess))
+        and if is_by_zero { start.answer(guess).bottom == 0 }
+    }
+  } by {
+    prove quotient.state(guess).is_stopped(start.quotient.state(guess), is_by_zero)
+    same_keeps_tail(
+      start.answer(guess).after_terms(start.convergents.term_count),
+      quotient.value(guess),
+    )
+  }
+}
+
+proof fn term_stays_on_track(
+  start: Expansion,
+  quotient: Operation,
+  found: Convergents,
+  term: Integer,
+) {
+  spec count = start.convergents.term_count
+
+  require found.term_count == count + 1
+  require every rest: Ratio {
+    found.answer(rest) == start.convergents.answer(before_term(term.value(), rest))
+  }
+
+  require every guess: Guess {
+    if quotient.admits(guess) {
+      start.admits(guess)
+        and start.quotient.value(guess).is_same(before_term(term.value(), quotient.value(guess)))
+        and quotient.value(guess).is_tail(quotient.has_ended())
+    }
+  }
+
+  claim every guess: Guess {
+    if quotient.admits(guess) {
+      is_on_track(start.answer(guess), found, quotient.state(guess))
+        and start.answer(guess).after_terms(count).has_floor(term.value())
+    }
+  } by {
+    euclid_agrees(
+      start.answer(guess),
+      count,
+      term.value(),
+      quotient.value(guess),
+      quotient.has_ended(),
+    )
+  }
+}
+
+spec fn before_term(term: Int, rest: Ratio) -> Ratio {
+  ratio(term * rest.top + rest.bottom, rest.top)
+}
+
+proof fn euclid_agrees(answer: Ratio, count: Int, term: Int, tail: Ratio, has_ended: Bool) {
+  spec rest = answer.after_terms(count)
+  spec next = answer.after_terms(count + 1)
+
+  require count >= 0, rest == rest.upright()
+  require rest.is_same(before_term(term, tail)), tail.is_tail(has_ended)
+
+  claim rest.has_floor(term), rest == before_term(term, next)
+  claim next.is_same(tail), next.is_tail(has_ended), next == next.upright()
+
+  same_keeps_tail(rest, before_term(term, tail))
+  weighing_keeps_same(rest, before_term(term, tail), ratio(0, 1), ratio(1, -term))
+  left = ratio(rest.bottom, rest.top - term * rest.bottom)
+  prove left.is_same(tail)
+  same_keeps_tail(left, tail)
+  prove rest.has_floor(term)
+  prove next == left
+}
