@@ -144,6 +144,7 @@ pub fn Corners.vaguer_side(self) -> Side? {
 // Returns the lowest corner and the highest.
 pub fn Corners.extremes(self) -> (Fraction, Fraction) {
   require @is_bounded()
+  claim result.0.value().bottom > 0, result.1.value().bottom > 0
   claim every x: Ratio, y: Ratio {
     if x.is_rest() and y.is_rest() { @at(x, y).is_between(result.0.value(), result.1.value()) }
   }

@@ -2,6 +2,7 @@
 part proofs/expansion
 
 import ./convergents { Convergents, fractions_close_in }
+import ./corners { Corners }
 import ./fraction { Fraction }
 import ./guess { Guess }
 import ./integer { Integer }
@@ -112,11 +113,46 @@ pub fn Expansion.next_term(edit self, effort: u32) -> Integer {
 
 // Returns none if nothing is known yet, as when a divisor may be zero.
 pub fn Expansion.interval(self) -> Interval? {
+  claim if result is some(found) {
+    found.low.value().bottom > 0 and found.high.value().bottom > 0 and every guess: Guess {
+      if @admits(guess) {
+        @answer(guess).is_between(found.low.value(), found.high.value())
+      }
+    }
+  }
+
   rest = try @quotient.known_corners()
   ends = rest.map(corner => @convergents.followed_by(corner))
   if not ends.is_bounded() { return none }
 
   (low, high) = ends.extremes()
+  proof ends_bound_answer(self, rest, ends, low.value(), high.value())
   suspect = rest.nearby_whole().map(whole => @convergents.followed_by(Fraction.whole(whole)))
   Interval { low, high, suspect }
+}
+
+// After any term, the latest fraction is on the side of the answer that `is_too_low` says, unless
+// it's exact. The one before it is on the other side, and further away.
+pub proof fn answer_is_closed_in_on(expansion: Expansion, guess: Guess) {
+  spec answer = expansion.answer(guess)
+  spec latest = expansion.convergents.latest.value()
+  spec previous = expansion.convergents.previous.value()
+
+  require expansion.admits(guess), expansion.convergents.term_count > 0
+
+  claim answer.bottom > 0
+  claim if expansion.convergents.is_too_low() {
+    answer.is_below(previous) and (expansion.is_exact() or latest.is_below(answer))
+  } else {
+    previous.is_below(answer) and (expansion.is_exact() or answer.is_below(latest))
+  }
+
+  claim latest.distance_to(answer).is_below(previous.distance_to(answer))
+
+  rest = answer.after_terms(expansion.convergents.term_count)
+  if expansion.is_exact() {
+    prove answer == latest.scaled(rest.top)
+  } else {
+    fractions_close_in(expansion.convergents, rest)
+  }
 }

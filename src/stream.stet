@@ -57,6 +57,11 @@ pub spec fn Operation.admits(self, guess: Guess) -> Bool { admits(@left, @right,
 
 pub spec fn Operation.value(self, guess: Guess) -> Ratio { @view(guess).value() }
 
+// What's left of the two inputs.
+pub spec fn Operation.rests(self, guess: Guess) -> (Ratio, Ratio) {
+  (@left.stream.value(guess.left()).upright(), @right.stream.value(guess.right()).upright())
+}
+
 // Where a stream or an operation stands, for one guess.
 pub spec data State { is_admitted: Bool, value: Ratio, has_ended: Bool }
 
@@ -174,6 +179,16 @@ pub fn Operation.new(take left: Stream, operator: Operator, take right: Stream) 
 pub fn Operation.has_ended(self) -> Bool { @corners.is_infinite() }
 
 pub fn Operation.known_corners(self) -> read Corners? {
+  claim if result is some(known) {
+    every guess: Guess {
+      (x, y) = @rests(guess)
+      if @admits(guess) {
+        x.is_rest() and y.is_rest() and @value(guess).is_same(known.at(x, y))
+      }
+    }
+  }
+
+  proof rests_give_value(self)
   if @left.has_begun and @right.has_begun { @corners } else { none }
 }
 

@@ -115,3 +115,18 @@ pub proof fn corners_fix_tail(known: Corners, x: Ratio, y: Ratio) {
     y,
   )
 }
+
+pub proof fn corners_fix_weighing(
+  before: Corners,
+  after: Corners,
+  for_top: Ratio,
+  for_bottom: Ratio,
+  x: Ratio,
+  y: Ratio,
+) {
+  require after.neither.value() == before.neither.value().weigh(for_top, for_bottom)
+  require after.left.value() == before.left.value().weigh(for_top, for_bottom)
+  require after.right.value() == before.right.value().weigh(for_top, for_bottom)
+  require after.both.value() == before.both.value().weigh(for_top, for_bottom)
+  claim after.at(x, y) == before.at(x, y).weigh(for_top, for_bottom)
+}

@@ -97,3 +97,45 @@ proof fn euclid_agrees(answer: Ratio, count: Int, term: Int, tail: Ratio, has_en
   prove rest.has_floor(term)
   prove next == left
 }
+
+proof fn ends_bound_answer(
+  expansion: Expansion,
+  rest: Corners,
+  ends: Corners,
+  low: Ratio,
+  high: Ratio,
+) {
+  spec found = expansion.convergents
+
+  require ends.neither.value() == found.answer(rest.neither.value())
+  require ends.left.value() == found.answer(rest.left.value())
+  require ends.right.value() == found.answer(rest.right.value())
+  require ends.both.value() == found.answer(rest.both.value())
+
+  claim every guess: Guess {
+    (x, y) = expansion.quotient.rests(guess)
+    if expansion.admits(guess)
+        and expansion.quotient.value(guess).is_same(rest.at(x, y))
+        and ends.at(x, y).is_between(low, high) {
+      expansion.answer(guess).is_between(low, high)
+    }
+  } by {
+    (x, y) = expansion.quotient.rests(guess)
+    (latest, previous) = (found.latest.value(), found.previous.value())
+    left = expansion.answer(guess).after_terms(found.term_count)
+    corners.corners_fix_weighing(rest, ends, latest, previous, x, y)
+    weighing_keeps_same(left, rest.at(x, y), latest, previous)
+    same_keeps_range(ends.at(x, y), expansion.answer(guess), low, high)
+  }
+}
+
+proof fn same_keeps_range(x: Ratio, y: Ratio, low: Ratio, high: Ratio) {
+  require x.is_between(low, high), y.is_same(x), y.bottom >= 0
+  claim y.is_between(low, high)
+
+  same_keeps_tail(y, x)
+  prove (y.top * low.bottom - low.top * y.bottom) * x.bottom
+    == (x.top * low.bottom - low.top * x.bottom) * y.bottom
+  prove (y.top * high.bottom - high.top * y.bottom) * x.bottom
+    == (x.top * high.bottom - high.top * x.bottom) * y.bottom
+}

@@ -163,3 +163,15 @@ proof fn giving_keeps_value(start: Operation, corners: Corners, piece: Piece) {
     same_keeps_tail(corners.at(x, y), corners.at(x.upright(), y.upright()))
   }
 }
+
+proof fn rests_give_value(operation: Operation) {
+  claim every guess: Guess {
+    (x, y) = operation.rests(guess)
+    if operation.left.has_begun and operation.right.has_begun {
+      operation.value(guess).is_same(operation.corners.at(x, y))
+    }
+  } by {
+    (x, y) = (operation.view(guess).left.value, operation.view(guess).right.value)
+    at_keeps_same(operation.corners, x, y, x.upright(), y.upright())
+  }
+}
