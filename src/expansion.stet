@@ -34,6 +34,35 @@ pub spec fn Expansion.answer(self, guess: Guess) -> Ratio { @question.value(gues
 // two whole numbers, `suspect` is the fraction that would put it exactly there.
 pub data Interval { low: Fraction, high: Fraction, suspect: Fraction? }
 
+// So a claim about every guess that's admitted is never empty.
+pub proof fn Expansion.admits_some_guess(self) {
+  claim any guess: Guess { @admits(guess) }
+
+  @quotient.admits_some_guess()
+}
+
+// Whether this is the last of the answer's terms that have been found.
+pub spec fn Expansion.has_reached(self, term: Integer) -> Bool {
+  every guess: Guess {
+    if @admits(guess) {
+      @answer(guess).after_terms(@convergents.term_count - 1).has_floor(term.value())
+    }
+  }
+}
+
+pub spec fn Expansion.is_within(self, bounds: Interval) -> Bool {
+  (low, high) = (bounds.low.value(), bounds.high.value())
+  low.bottom > 0 and high.bottom > 0 and every guess: Guess {
+    if @admits(guess) { @answer(guess).is_between(low, high) }
+  }
+}
+
+pub spec fn Expansion.divides_by_zero(self) -> Bool {
+  every guess: Guess {
+    if @admits(guess) { @answer(guess).bottom == 0 }
+  }
+}
+
 pub fn Expansion.new(take dividend: Stream, take divisor: Stream) -> Expansion {
   claim result.convergents.term_count == 0
   claim result.question.irrationals() == dividend.irrationals() + divisor.irrationals()
@@ -54,7 +83,16 @@ pub fn Expansion.new(take dividend: Stream, take divisor: Stream) -> Expansion {
 }
 
 // An expansion that has only fractions in it is sure to end.
-pub fn Expansion.is_finite(self) -> Bool { @endless_sources == 0 }
+pub fn Expansion.is_finite(self) -> Bool {
+  claim result == (@question.irrationals().size == 0)
+  claim every guess: Guess {
+    if result { @admits(guess) }
+  } by {
+    @quotient.rational_admits_all(guess)
+  }
+
+  @endless_sources == 0
+}
 
 // Whether the latest fraction is the answer itself.
 pub fn Expansion.is_exact(self) -> Bool {
@@ -81,24 +119,13 @@ pub fn Expansion.next_term(edit self, effort: u32) -> Integer {
 
   claim if fails { @convergents == old @convergents }
   claim if fails :out_of_effort { not @is_finite() }
-  claim if fails :division_by_zero {
-    every guess: Guess {
-      if @admits(guess) { @answer(guess).bottom == 0 }
-    }
-  }
-
+  claim if fails :division_by_zero { @divides_by_zero() }
   claim if succeeds {
     @convergents.term_count == old @convergents.term_count + 1
       and @convergents.previous == old @convergents.latest
   }
 
-  claim if succeeds {
-    every guess: Guess {
-      if @admits(guess) {
-        @answer(guess).after_terms(old @convergents.term_count).has_floor(result.value())
-      }
-    }
-  }
+  claim if succeeds { @has_reached(result) }
 
   var allowance = Effort { reads_left: @endless_sources * effort }
   term = @quotient.next_term(edit allowance) catch stop {
@@ -113,13 +140,7 @@ pub fn Expansion.next_term(edit self, effort: u32) -> Integer {
 
 // Returns none if nothing is known yet, as when a divisor may be zero.
 pub fn Expansion.interval(self) -> Interval? {
-  claim if result is some(found) {
-    found.low.value().bottom > 0 and found.high.value().bottom > 0 and every guess: Guess {
-      if @admits(guess) {
-        @answer(guess).is_between(found.low.value(), found.high.value())
-      }
-    }
-  }
+  claim if result is some(found) { @is_within(found) }
 
   rest = try @quotient.known_corners()
   ends = rest.map(corner => @convergents.followed_by(corner))

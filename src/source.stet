@@ -6,7 +6,7 @@ import ./integer { Integer, one, zero }
 import ./natural
 import ./piece { Piece }
 import ./ratio { Ratio, ratio }
-import ./window { Window, cross, squared, unread }
+import ./window { Window, cross, mediant, squared, unread }
 
 // Each case holds the part of the value that hasn't been given out yet.
 pub type Source = rational(Fraction) | surd(Surd) | pi(pieces_given: Size)

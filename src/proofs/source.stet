@@ -97,3 +97,19 @@ proof fn pi_leaves_room(pieces: Int) {
     window.piece_leaves_room(window_on_pi(pieces - 1), 2 * pieces - 3, (pieces - 1) * (pieces - 1))
   }
 }
+
+spec fn middle_of(seen: Window) -> Ratio { mediant(seen.latest, seen.far_end()) }
+
+pub spec fn Source.sample(self) -> Ratio {
+  match self {
+    :rational(_) => ratio(0, 1)
+    :surd(surd) => middle_of(surd.window)
+    :pi(pieces_given) => middle_of(window_on_pi(pieces_given))
+  }
+}
+
+pub proof fn Source.admits_sample(self) {
+  claim @admits(@sample())
+
+  if self is :pi(pieces_given) { pi_leaves_room(pieces_given) }
+}

@@ -175,3 +175,44 @@ proof fn rests_give_value(operation: Operation) {
     at_keeps_same(operation.corners, x, y, x.upright(), y.upright())
   }
 }
+
+spec fn Stream.sample(self) -> Guess {
+  match self {
+    :source(source) => :single(source.sample())
+    :operation(inner) => :pair(inner.left.stream.sample(), inner.right.stream.sample())
+  }
+}
+
+proof fn Stream.admits_sample(self) {
+  claim @admits(@sample())
+
+  if self is :source(source) { source.admits_sample() }
+  if self is :operation(inner) {
+    inner.left.stream.admits_sample()
+    inner.right.stream.admits_sample()
+  }
+}
+
+pub proof fn Operation.admits_some_guess(self) {
+  claim any guess: Guess { @admits(guess) }
+
+  @left.stream.admits_sample()
+  @right.stream.admits_sample()
+  prove @admits(Guess.pair(@left.stream.sample(), @right.stream.sample()))
+}
+
+proof fn Stream.rational_admits_all(self, guess: Guess) {
+  claim if @irrationals().size == 0 { @admits(guess) }
+
+  if self is :operation(inner) {
+    inner.left.stream.rational_admits_all(guess.left())
+    inner.right.stream.rational_admits_all(guess.right())
+  }
+}
+
+pub proof fn Operation.rational_admits_all(self, guess: Guess) {
+  claim if @irrationals().size == 0 { @admits(guess) }
+
+  @left.stream.rational_admits_all(guess.left())
+  @right.stream.rational_admits_all(guess.right())
+}
