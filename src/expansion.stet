@@ -118,7 +118,7 @@ pub fn Expansion.next_term(edit self, effort: u32) -> Integer {
   }
 
   claim if fails { @convergents == old @convergents }
-  claim if fails :out_of_effort { not @is_finite() }
+  claim if fails :out_of_effort { not @is_finite() and not @is_exact() }
   claim if fails :division_by_zero { @divides_by_zero() }
   claim if succeeds {
     @convergents.term_count == old @convergents.term_count + 1
@@ -130,6 +130,7 @@ pub fn Expansion.next_term(edit self, effort: u32) -> Integer {
   var allowance = Effort { reads_left: @endless_sources * effort }
   term = @quotient.next_term(edit allowance) catch stop {
     proof stopping_stays_on_track(old self, @quotient, is_by_zero: stop is :division_by_zero)
+    proof @quotient.admits_some_guess()
     fail stop
   }
 

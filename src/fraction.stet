@@ -74,5 +74,9 @@ pub fn Fraction.estimate(self, scale: F64) -> F64 {
 }
 
 pub Fraction is Shown {
-  fn text(self) -> Text { "{@numerator}/{@denominator}" }
+  fn text(self) -> Text {
+    claim result == @value().written()
+
+    "{@numerator}/{@denominator}"
+  }
 }

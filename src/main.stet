@@ -48,6 +48,14 @@ fn read_quantity(line: Str) -> Quantity {
 
 // Prints each term as soon as it's certain.
 fn unfold(edit expansion: Expansion, options: Options, style: Style) -> Ending {
+  claim identical(expansion.question, old expansion.question)
+  claim if succeeds { result.is_true_of(expansion) }
+  claim if fails Mistake(_) { expansion.divides_by_zero() }
+  claim if succeeds {
+    Style.term_line.calls.size
+      == expansion.convergents.term_count - old expansion.convergents.term_count
+  }
+
   limit: Int? = options.terms else if expansion.is_finite() { none } else { default_endless_terms }
   while not expansion.is_exact() {
     if expansion.convergents.term_count == limit { return :enough_terms }
@@ -76,7 +84,7 @@ fn run(options: Options) -> Exit {
 
   io.write_stdout(style.opening())
   ending = unfold(edit expansion, options, style)
-  io.write_stdout(style.closing(ending, expansion.convergents))
+  io.write_stdout(style.closing(ending, expansion))
   if ending is :unsettled(_) { :unsettled } else { :answered }
 }
 

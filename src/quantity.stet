@@ -1,9 +1,10 @@
 // A number together with what it measures.
 import ./expansion { Expansion }
 import ./fraction { Fraction, Operator }
+import ./guess { Guess }
 import ./integer { Integer }
 import ./source { Source }
-import ./stream { Stream }
+import ./stream { Stream, arithmetic }
 
 // The amount is in meters to the power of `dimension`: 0 for a plain number, 1 for a length, and so
 // on.
@@ -84,14 +85,30 @@ pub fn Quantity.square_root(take self) -> Quantity {
 }
 
 fn exact_value(take amount: Stream) -> Fraction {
+  claim if succeeds and amount.irrationals().size == 0 {
+    every guess: Guess { result.value().is_same(amount.value(guess)) }
+  }
+
   var expansion = Expansion(amount, Quantity.whole(1).amount)
+  spec question = expansion.question
   while not expansion.is_exact() {
+    invariant identical(expansion.question, question)
+
     _ = expansion.next_term(effort: 0) catch stop {
       match stop {
         :out_of_effort => fail Mistake.root_of_irrational
         :division_by_zero => fail Mistake.division_by_zero
       }
     }
+  }
+
+  prove every guess: Guess {
+    if expansion.is_finite() {
+      expansion.convergents.latest.value().is_same((old amount).value(guess))
+    }
+  } by {
+    prove expansion.admits(Guess.pair(guess, guess))
+    prove expansion.answer(Guess.pair(guess, guess)).is_same((old amount).value(guess))
   }
 
   expansion.convergents.latest
@@ -105,6 +122,15 @@ pub fn diagonal(sides: [Quantity]) -> Quantity {
 
 // How many of `unit` make up this quantity.
 pub fn Quantity.measured_in(take self, take unit: Quantity) -> Expansion {
+  claim fails == (@dimension != unit.dimension)
+  claim if succeeds {
+    every guess: Guess {
+      result.answer(guess)
+        == arithmetic(@amount.value(guess.left()), :divide, unit.amount.value(guess.right()))
+          .upright()
+    }
+  }
+
   check_dimensions(@dimension, unit.dimension)
   Expansion(@amount, unit.amount)
 }

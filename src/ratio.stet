@@ -61,3 +61,5 @@ pub spec fn Ratio.is_between(self, low: Ratio, high: Ratio) -> Bool {
 pub spec fn Ratio.agrees_with(self, other: Ratio, places: Int) -> Bool {
   @distance_to(other).is_below(ratio(Int(10).power(-places), Int(10).power(places)))
 }
+
+pub spec fn Ratio.written(self) -> [u8] { signed_decimal(@top) + "/" + signed_decimal(@bottom) }

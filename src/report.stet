@@ -15,6 +15,16 @@ pub data Question { distance: Text, unit: Text }
 
 pub type Ending = exact | enough_terms | unsettled(Interval?)
 
+pub spec fn Ending.is_true_of(self, answer: Expansion) -> Bool {
+  match self {
+    :exact => answer.is_exact()
+    :enough_terms => not answer.is_exact() and answer.convergents.term_count > 0
+    :unsettled(bounds) => not answer.is_exact()
+      and not answer.is_finite()
+      and if bounds is some(found) { answer.is_within(found) }
+  }
+}
+
 pub fn Style.opening(self) -> Text {
   match self {
     :plain => ""
@@ -23,13 +33,35 @@ pub fn Style.opening(self) -> Text {
 }
 
 pub fn Style.term_line(self, term: Integer, so_far: Expansion) -> Text {
+  proved require so_far.convergents.term_count > 0 and so_far.has_reached(term)
+  claim if self is :plain {
+    result
+      == signed_decimal(term.value()) + " " + so_far.convergents.latest.value().written() + "\n"
+  }
+
   match self {
     :plain => "{term} {so_far.convergents.latest}\n"
     :pedantic(_) => pedantic_line(term, so_far)
   }
 }
 
-pub fn Style.closing(self, ending: Ending, found: Convergents) -> Text {
+pub fn Style.closing(self, ending: Ending, so_far: Expansion) -> Text {
+  proved require ending.is_true_of(so_far)
+  claim if self is :plain {
+    match ending {
+      :exact => result == "exact\n"
+      :enough_terms => result == "more\n"
+      :unsettled(some(bounds)) => result
+        == "between ".bytes
+          + bounds.low.value().written()
+          + " "
+          + bounds.high.value().written()
+          + "\n"
+      :unsettled(none) => result == "unbounded\n"
+    }
+  }
+
+  found = so_far.convergents
   match self {
     :plain => plain_closing(ending)
     :pedantic(question) => {
