@@ -185,8 +185,6 @@ fn Natural.top(self, start: Size) -> i128 {
 
   var top: i128 = 0
   for at in reverse start..@limbs.size {
-    invariant if at <= @limbs.size { top == value_of(@limbs[at..]) }
-
     proof value_splits(@limbs[at..], 1)
     top = top * base + @limbs[at]
   }
@@ -242,6 +240,7 @@ pub fn Natural.square_root(self) -> Natural {
   var root = zero.plus_row(Natural(u64(leading)), 1, half)
   proof root_starts_high(@limbs, half, leading)
   loop {
+    // No guess is below the answer.
     invariant @value() < (root.value() + 1) * (root.value() + 1)
 
     quotient = (copy self).divide(root).0
@@ -261,7 +260,6 @@ pub fn Natural.parse(digits: Str) -> Natural? {
 
   var limbs = List<Limb>(), end = digits.size
   while end > 0 {
-    invariant 0 <= end <= digits.size
     invariant value_of_digits(digits, 10)
       == value_of_digits(digits.bytes[..end], 10) * place(limbs.size) + value_of(limbs)
 

@@ -148,9 +148,12 @@ fn certain_places(suspect: Fraction, low: Fraction, high: Fraction) -> Int {
 
   (low_places, high_places) = (places_apart(suspect, low), places_apart(suspect, high))
   places = min(low_places, high_places)
-  proof fewer_places_agree(suspect.value(), low.value(), low_places, places)
-  proof fewer_places_agree(suspect.value(), high.value(), high_places, places)
-  proof middle_agrees(suspect.value(), low.value(), high.value(), places)
+  proof {  // Both ends agree to the smaller number of places, and so does all that's between them.
+    fewer_places_agree(suspect.value(), low.value(), low_places, places)
+    fewer_places_agree(suspect.value(), high.value(), high_places, places)
+    middle_agrees(suspect.value(), low.value(), high.value(), places)
+  }
+
   places
 }
 

@@ -225,7 +225,6 @@ fn Operation.next_piece(edit self, edit effort: Effort, only_terms: Bool) -> Pie
   if not @right.has_begun { @read(:right, edit effort) }
   loop {
     invariant @left.has_begun and @right.has_begun and not @has_ended()
-    invariant @irrationals() == (old self).irrationals()
     invariant every guess: Guess {
       if @admits(guess) {
         (old self).admits(guess) and (old self).value(guess).is_same(@value(guess))

@@ -58,9 +58,6 @@ pub proof fn piece_leaves_room(window: Window, low: Int, width: Int) {
   spec next = window.after(low, width)
   claim cross(next.latest, next.previous) == -width * cross(window.latest, window.previous)
   claim next.has_room()
-
-  prove cross(next.latest, next.previous) == -width * cross(window.latest, window.previous)
-  prove cross(next.latest, next.previous) != 0
 }
 
 // A piece narrows the window, and is true of every number that's still in it.
@@ -74,6 +71,5 @@ pub proof fn piece_is_true(window: Window, low: Int, width: Int, x: Ratio) {
   piece_leaves_room(window, low, width)
   before = window.rest_of(x)
   prove rest == ratio(-width * before.bottom, low * before.bottom - before.top)
-  prove rest.is_tail(false)
   prove if window != unread() { before.is_tail(false) }
 }

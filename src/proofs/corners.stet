@@ -87,8 +87,7 @@ pub proof fn at_keeps_same(known: Corners, x: Ratio, y: Ratio, same_x: Ratio, sa
   (right_top, right_bottom) = (known.at(same_x, infinite), known.at(same_x, nothing))
   prove known.at(same_x, y) == y.weigh(right_top, right_bottom)
   prove known.at(same_x, same_y) == same_y.weigh(right_top, right_bottom)
-  weighing_keeps_same(y, same_y, right_top, right_bottom)
-  same_is_transitive(known.at(x, y), known.at(same_x, y), known.at(same_x, same_y))
+  weighing_keeps_same(y, same_y, right_top, right_bottom)  // The right input is like the left.
 }
 
 proof fn blend_keeps_tail(at_infinity: Ratio, at_one: Ratio, input: Ratio) {
@@ -108,7 +107,7 @@ pub proof fn corners_fix_tail(known: Corners, x: Ratio, y: Ratio) {
   claim known.at(x, y).is_tail(known.is_infinite())
 
   blend_keeps_tail(known.neither.value(), known.left.value(), x)
-  blend_keeps_tail(known.right.value(), known.both.value(), x)
+  blend_keeps_tail(known.right.value(), known.both.value(), x)  // And the opposite edge.
   blend_keeps_tail(
     blend(known.neither.value(), known.left.value(), x),
     blend(known.right.value(), known.both.value(), x),

@@ -30,7 +30,6 @@ proof fn stopping_stays_on_track(start: Expansion, quotient: Operation, is_by_ze
         and if is_by_zero { start.answer(guess).bottom == 0 }
     }
   } by {
-    prove quotient.state(guess).is_stopped(start.quotient.state(guess), is_by_zero)
     same_keeps_tail(
       start.answer(guess).after_terms(start.convergents.term_count),
       quotient.value(guess),
@@ -89,13 +88,8 @@ proof fn euclid_agrees(answer: Ratio, count: Int, term: Int, tail: Ratio, has_en
   claim rest.has_floor(term), rest == before_term(term, next)
   claim next.is_same(tail), next.is_tail(has_ended), next == next.upright()
 
-  same_keeps_tail(rest, before_term(term, tail))
-  weighing_keeps_same(rest, before_term(term, tail), ratio(0, 1), ratio(1, -term))
   left = ratio(rest.bottom, rest.top - term * rest.bottom)
-  prove left.is_same(tail)
   same_keeps_tail(left, tail)
-  prove rest.has_floor(term)
-  prove next == left
 }
 
 proof fn ends_bound_answer(
@@ -132,10 +126,4 @@ proof fn ends_bound_answer(
 proof fn same_keeps_range(x: Ratio, y: Ratio, low: Ratio, high: Ratio) {
   require x.is_between(low, high), y.is_same(x), y.bottom >= 0
   claim y.is_between(low, high)
-
-  same_keeps_tail(y, x)
-  prove (y.top * low.bottom - low.top * y.bottom) * x.bottom
-    == (x.top * low.bottom - low.top * x.bottom) * y.bottom
-  prove (y.top * high.bottom - high.top * y.bottom) * x.bottom
-    == (x.top * high.bottom - high.top * x.bottom) * y.bottom
 }

@@ -67,7 +67,6 @@ proof fn root_starts_high(limbs: [Limb], half: Int, leading: Int) {
 
   value_splits(limbs, 2 * half)
   places_multiply(half, half)
-  mul_monotonic(value_of(limbs[2 * half..]) + 1, leading * leading, place(2 * half))
 }
 
 // The average of a guess and its quotient is never below the root, and is below any guess that's
@@ -77,10 +76,6 @@ proof fn newton_step(square: Int, guess: Int, quotient: Int, next: Int) {
   require quotient >= 0, 2 * next <= guess + quotient <= 2 * next + 1
   claim square < (next + 1) * (next + 1)
   claim if next >= guess { guess * guess <= square }
-
-  prove (quotient + 1 - guess) * (quotient + 1 - guess) >= 0
-
-  product_grows(guess + quotient + 1, guess + quotient + 1, 2 * next + 2, 2 * next + 2)
 }
 
 proof fn digits_split(digits: [u8], at: Int) {

@@ -30,20 +30,12 @@ pub proof fn same_is_transitive(x: Ratio, y: Ratio, z: Ratio) {
 
   about x.is_same(y), y.is_same(z)
   claim x.is_same(z)
-
-  same_has_factors(x, y)
-  same_has_factors(y, z)
-  prove x.scaled(z.factor()).scaled(y.factor()) == z.scaled(x.factor()).scaled(y.factor())
-  prove x.scaled(z.factor()) == z.scaled(x.factor())
-  factors_make_same(x, z, z.factor(), x.factor())
 }
 
 pub proof fn same_keeps_tail(x: Ratio, y: Ratio) {
   require x.is_same(y)
   claim (x.bottom == 0) == (y.bottom == 0)
   claim x.is_tail(true) == y.is_tail(true), x.is_tail(false) == y.is_tail(false)
-
-  prove (x.top - x.bottom) * y.bottom == (y.top - y.bottom) * x.bottom
 }
 
 // The mix of two ratios that x's two parts call for.
@@ -59,10 +51,6 @@ pub proof fn weighing_keeps_same(x: Ratio, y: Ratio, for_top: Ratio, for_bottom:
   claim x.weigh(for_top, for_bottom).is_same(y.weigh(for_top, for_bottom))
 
   same_has_factors(x, y)
-  prove x.weigh(for_top, for_bottom).scaled(y.factor())
-    == x.scaled(y.factor()).weigh(for_top, for_bottom)
-  prove y.weigh(for_top, for_bottom).scaled(x.factor())
-    == y.scaled(x.factor()).weigh(for_top, for_bottom)
   factors_make_same(
     x.weigh(for_top, for_bottom),
     y.weigh(for_top, for_bottom),

@@ -17,11 +17,8 @@ proof fn fewer_places_agree(first: Ratio, second: Ratio, places: Int, fewer: Int
   require first.bottom > 0, second.bottom > 0, first.agrees_with(second, places), fewer <= places
   claim first.agrees_with(second, fewer)
 
-  gap = first.distance_to(second)
   power_grows_with_exponent(10, max(fewer, 0), max(places, 0))
   power_grows_with_exponent(10, max(-places, 0), max(-fewer, 0))
-  mul_monotonic(Int(10).power(fewer), Int(10).power(places), gap.top)
-  mul_monotonic(Int(10).power(-places), Int(10).power(-fewer), gap.bottom)
 }
 
 proof fn middle_agrees(center: Ratio, low: Ratio, high: Ratio, places: Int) {

@@ -47,13 +47,9 @@ proof fn term_stays_on_track(square: Ratio, seen: Window, surd: Parts, term: Int
 
   claim seen.can_take(term, 1), is_on_track(square, next, Parts { ..surd, offset, divisor })
 
-  prove seen.can_take(term, 1)
   window.piece_leaves_room(seen, term, 1)
-  prove side(next) == -side(seen)
   exact = last_divisor(square, seen) + term * (surd.offset - offset)
-  prove surd.radicand - offset * offset == exact * surd.divisor
   prove divisor == exact
-  prove -surd.root <= offset <= surd.root
   divisor_stays_small(surd.radicand, surd.root, offset, surd.divisor, divisor)
   excess_after_term(square, seen, term)
 }
@@ -62,9 +58,6 @@ proof fn divisor_stays_small(radicand: Int, root: Int, offset: Int, last: Int, d
   require root * root < radicand < (root + 1) * (root + 1), -root <= offset <= root
   require last > root - offset, radicand - offset * offset == divisor * last
   claim 0 < divisor <= root + offset
-
-  mul_nonnegative(root - offset, root + offset)
-  product_grows(root + offset + 1, root - offset + 1, divisor, last)
 }
 
 proof fn excess_after_term(square: Ratio, seen: Window, term: Int) {
@@ -81,12 +74,8 @@ proof fn track_surrounds_root(square: Ratio, seen: Window, surd: Parts) {
   require is_on_track(square, seen, surd), seen != unread()
   claim seen.surrounds_root_of(square)
 
-  gap = surd.divisor - surd.offset
-  mul_nonnegative(surd.root - gap, surd.root + gap)
   far = surd.divisor - 2 * surd.offset - last_divisor(square, seen)
-  prove surd.divisor * far == gap * gap - surd.radicand
   prove far < 0
-  prove excess(square, seen.far_end(), seen.far_end()) == side(seen) * far
 }
 
 proof fn pi_leaves_room(pieces: Int) {

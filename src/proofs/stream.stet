@@ -197,7 +197,7 @@ pub proof fn Operation.admits_some_guess(self) {
   claim any guess: Guess { @admits(guess) }
 
   @left.stream.admits_sample()
-  @right.stream.admits_sample()
+  @right.stream.admits_sample()  // Each input has its own sample.
   prove @admits(Guess.pair(@left.stream.sample(), @right.stream.sample()))
 }
 
