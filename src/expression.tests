@@ -78,3 +78,16 @@ test "damaged text is read or refused, without a panic" (position: u8, replaceme
     if replacement is some(c) { "{text[..at]}{c}{text[at + 1..]}" } else { "{text[..at]}" }
   )
 }
+
+test "every part of a long sum or product counts" {
+  expect value_of("1000 - 1 - 2 + 4 - 8 - 16 + 32 + 64 - 128") == "945/1"
+  expect value_of("2 / 3 / 5 * 7 / 11 / 13 * 17 * 19 / 23") == "4522/49335"
+}
+
+test "a dimension follows the arithmetic, to any power" {
+  expect parse("-(m * m * m)").dimension == 3
+  expect parse("1 / m / m").dimension == -2
+  expect parse("sqrt(m * m * m * m)").dimension == 2
+  expect parse("diagonal(1 / m, 2 / m)").dimension == -1
+  expect complaint("sqrt(1 / m)") == "1: a length to the power -1 has no square root"
+}

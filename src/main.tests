@@ -230,3 +230,35 @@ test "a typed question gets true terms and bounds with little effort" (
     }
   })
 }
+
+test "a negative answer is argued from the right sides" with scenarios {
+  with_tool(() => {
+    expect run_command("-- '-12 km'") == printed([
+      "How many giraffes is -12 km?",
+      "",
+      "  1. [-2182]           Roughly speaking, more than -2182",
+      "  2. [5]                           Well, less than -2181 4/5",
+      "  3. [2]                 Well, actually, exactly -2181 9/11",
+      "",
+      "It is exactly -2181 9/11 giraffes. I have, regrettably, nothing to add.",
+    ])
+  })
+}
+
+test "a later term that doesn't settle is reported as the whole answer" with scenarios {
+  with_tool(() => {
+    result = run_command("-e 50 '7 * pi / pi' 3")
+    expect result.exit_code == 3
+    expect result.stdout.contains(
+      "more than 2\n\nTerm 2 refuses to settle, and I have run out of --effort.\n"
+        + "I can prove that it's 2 1/3 times (3), give or take 10^-"
+    )
+  })
+}
+
+test "the default effort is 1000" with scenarios {
+  with_tool(() => {
+    expect run_command("--plain 'sqrt(2)' 'sqrt(2)'")
+      == run_command("--plain -e 1000 'sqrt(2)' 'sqrt(2)'")
+  })
+}

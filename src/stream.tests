@@ -102,3 +102,11 @@ test "a long term takes more effort than a short one" {
   expect product.next_term(edit effort) == integer.power_of_ten(60)
   expect effort.reads_left == 100 - 2 * 11
 }
+
+test "no term takes more than 100 reads, however long it is" {
+  square = Fraction.whole(integer.power_of_ten(4000).plus(integer.one))
+  var product = Operation(:source(Source.square_root(square)), :multiply, over(1, 1))
+  var effort = Effort { reads_left: 1000 }
+  expect product.next_term(edit effort) == integer.power_of_ten(2000)
+  expect effort.reads_left == 1000 - 2 * 100
+}
