@@ -72,5 +72,11 @@ check_terms(f"{7**1500} m", f"{3**2000} m", Fraction(7**1500, 3**2000))
 check_terms(f"sqrt({7**501})", "3", sqrt(7**501) / 3)
 check_terms("+".join(["1km"] * 30000), "giraffes", 30_000_000 / Fraction("5.5"))
 
+# The tallest tree that fits in an argument: nested to the limit, with a long sum at every level.
+tallest = "mi"
+for _ in range(199):
+    tallest = "(" + tallest + "*1" * 127 + "/1" + "+0m" * 127 + "-0m)"
+check_terms(tallest, "giraffes", Fraction("1609.344") / Fraction("5.5"))
+
 check_unsettled("bathtub diagonal", "bathtub diagonal", 1)
 check_unsettled("12 km * pi / pi", "giraffes", Fraction(24000, 11))
