@@ -25,5 +25,7 @@
 - Effort starts again for each term, and is pooled among the endless inputs. A term that's read
   counts once more for every 6 digits that it has, up to 100 reads. Rational inputs take none.
 - An irrational answer with a term of many hundreds of digits may need more than the default effort.
+  So may a root or pi that's hundreds of operations deep, since each of them reads ahead.
 - The fractions for terms are in lowest terms. An interval's ends may not be.
-- An expression can be nested 200 deep, which protects the stack. Its length has no limit.
+- An expression can be nested 200 deep, which protects the stack. A unit is one level, whatever its
+  definition. An expression's length has no limit.

@@ -40,24 +40,47 @@ expression has decimal numbers, units, `+ - * /`, parentheses, `pi`, `sqrt(x)` a
 
 It exits with 0 for an answer, 1 for a bad expression, 2 for a bad option, 3 if a term didn't settle,
 and 4 if the output couldn't be written. 5,000 terms take from 0.05 s, with one square root, to
-1.5 s, with two of them and pi.
+a few seconds, with two of them and pi.
 
 ## How sure is it?
-**Proved,** for calls that return, and with numbers of any size:
-- The big integers add, subtract, multiply, divide and compare exactly (src/natural.stet,
-  src/integer.stet).
-- Each step of Gosper's method keeps the value: starting an operation, taking in a term, noting an
-  input's end, and giving out a term (src/corners.stet).
-- A term that's judged certain is right whatever the inputs go on to say, and the value lies between
-  the two bounds that an interval is made from (src/corners.stet).
-- Whatever terms follow, each fraction is closer than the one before, and on the other side
-  (src/convergents.stet).
+The proofs begin once the two expressions have been read, as a formula of fractions, square roots
+and pi. They're for numbers of any size, and for calls that return.
 
-The prover has no real numbers, so "whatever" means every rational continuation. An endless one is a
-limit of those.
+**Proved:**
+- Each term that's printed is that term of the formula's answer, as Euclid's algorithm would find
+  it, so none is ever taken back (src/expansion.stet, src/main.stet).
+- The command says `exact` just when its last fraction is the answer.
+- Each fraction is closer to the answer than the one before. Unless it's exact, it's on the other
+  side.
+- If the command gives up and reports an interval, the answer is in it. The n that's worked out for
+  "give or take 10^-n" covers that whole interval (src/report.stet).
+- A formula that has only fractions never runs out of effort, and its answer is that of ordinary
+  fraction arithmetic. One that divides by zero gets no term, and no other is refused for that while
+  its terms are being found.
+- The big integers add, subtract, multiply, divide, compare and take square roots exactly, and are
+  read and written digit for digit (src/natural.stet, src/integer.stet).
+- With `--plain`, a term's line and the last line are made of exactly those numbers.
 
-**Only tested:** that the streams take those steps in the right order, read no more than they need,
-end when they're rational and give up otherwise; making the reported interval from those bounds;
-square roots and pi; reading expressions; printing; and speed. Random formulas are compared with
-exact algebra (src/expansion.tests), and runs of 3,000 terms with Python's integers
-(test/reference.py).
+**Where the proofs stop.** The prover has no irrational numbers. So each root or pi has a *window*,
+the range that its terms so far confine it to, and the claims hold for every choice of fractions
+from those windows (src/guess.stet, src/window.stet). It's proved that no window is empty, and that
+a root is strictly inside its own (src/source.stet). The step from all those fractions to the
+irrational numbers among them is ordinary mathematics, and isn't checked. Pi is taken to be
+4/(1 + 1/(3 + 4/(5 + 9/(7 + ...)))).
+
+**Only tested:**
+- Turning what's typed into the formula, which includes dimensions and what's inside `sqrt` and
+  `diagonal`. Random typed questions, with pi, roots and units, are run through the command and
+  compared with a separate model (src/typing.tests, src/model.tests).
+- Each unit's length, against that model's own table.
+- That pi's continued fraction is pi, against Machin's formula.
+- That the command finishes: it comes to the end of a rational answer, settles the terms that it
+  should, gives up on the others within `--effort`, and doesn't crash.
+- That there's an interval to report once a term has been printed, and that it's narrow.
+- The prose, including its mixed numbers and where it puts each number, the exit codes, and that the
+  lines reach the output.
+- Speed. Runs of 3,000 terms, and the longest and deepest questions, are checked against Python's
+  integers under a time limit (test/reference.py).
+
+**Checked as it runs:** the `require` and `where` lines, such as that a denominator is positive. If
+one failed, the command would stop with a panic.
