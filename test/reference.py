@@ -80,3 +80,6 @@ check_terms(tallest, "giraffes", Fraction("1609.344") / Fraction("5.5"))
 
 check_unsettled("bathtub diagonal", "bathtub diagonal", 1)
 check_unsettled("12 km * pi / pi", "giraffes", Fraction(24000, 11))
+
+# It gives up in good time when only two of a question's many endless inputs are being read.
+assert run("--plain", "1/(pi - pi)" + " + pi" * 1000, "1", exit_code=3) == ["unbounded"]
