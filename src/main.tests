@@ -262,3 +262,23 @@ test "the default effort is 1000" with scenarios {
       == run_command("--plain -e 1000 'sqrt(2)' 'sqrt(2)'")
   })
 }
+
+type SomeEffort = Int where 1 <= it <= 30
+
+// An input that can spend the effort of others takes ever longer to give up as they're added.
+test "no input is read further because a question has others" (
+  distance: Amount,
+  unit: Amount,
+  squares: List<u8?>,
+  effort: SomeEffort,
+) with scenarios {
+  (dividend, divisor) = (distance.typed(true).text, unit.typed(true).text)
+
+  // Each of these is done with after one read.
+  others = squares.map(square => if square is some(n) { " + 0 * sqrt({n})" } else { " + 0 * pi" })
+  with_tool(() => {
+    command = "--plain -n {compared_terms} -e {effort} --"
+    expect run_command("{command} '({dividend}) + (0{others.join("")}) m' '{divisor}'")
+      == run_command("{command} '({dividend}) + 0 m' '{divisor}'")
+  })
+}
