@@ -22,8 +22,9 @@
 - A distance may be zero or negative. Its first term is rounded down, and `-3 1/2` means -3.5.
 - Dividing by a rational zero is an error. Dividing by something like `pi - pi` never settles, and
   has no interval.
-- Effort starts again for each term, and is pooled among the endless inputs. A term that's read
-  counts once more for every 6 digits that it has, up to 100 reads. Rational inputs take none.
+- Effort starts again for each term. Each root or pi has its own, and the command gives up when it
+  needs one that has run out. A term that's read counts once more for every 6 digits that it has, up
+  to 100 reads. Rational inputs take none.
 - An irrational answer with a term of many hundreds of digits may need more than the default effort.
   So may a root or pi that's hundreds of operations deep, since each of them reads ahead.
 - The fractions for terms are in lowest terms. An interval's ends may not be.

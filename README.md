@@ -35,7 +35,7 @@ expression has decimal numbers, units, `+ - * /`, parentheses, `pi`, `sqrt(x)` a
 |-|-|
 | `--units` | Lists the units, from beard seconds to pizza crusts. |
 | `-n`, `--terms N` | Stops after N terms. The default is 12, or all of them if the inputs are rational. |
-| `-e`, `--effort N` | Gives up on a term after N reads for each root or pi in the question. The default is 1000. |
+| `-e`, `--effort N` | Gives up on a term that needs more than N reads of any one root or pi. The default is 1000. |
 | `--plain` | Prints `TERM P/Q` lines, and then `exact`, `more`, `between P/Q P/Q` or `unbounded`. |
 
 It exits with 0 for an answer, 1 for a bad expression, 2 for a bad option, 3 if a term didn't settle,

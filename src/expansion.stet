@@ -12,12 +12,10 @@ import ./stream { Effort, Operation, State, Stream, arithmetic }
 
 pub type Expansion {
   quotient: Operation,
-  endless_sources: Size,
   pub readonly convergents: Convergents,
   pub readonly question: ProofOnly<Operation>,  // the quotient, before anything was read
 }
   claim @quotient.irrationals() == @question.irrationals()
-  claim @endless_sources == @question.irrationals().size
   claim every guess: Guess {
     if @quotient.admits(guess) {
       is_on_track(@question.value(guess).upright(), @convergents, @quotient.state(guess))
@@ -72,14 +70,8 @@ pub fn Expansion.new(take dividend: Stream, take divisor: Stream) -> Expansion {
         == arithmetic(dividend.value(guess.left()), :divide, divisor.value(guess.right())).upright()
   }
 
-  endless_sources = dividend.endless_sources() + divisor.endless_sources()
   quotient = Operation(dividend, :divide, divisor)
-  Expansion {
-    question: proof_only(quotient),
-    quotient,
-    endless_sources,
-    convergents: Convergents(),
-  }
+  Expansion { question: proof_only(quotient), quotient, convergents: Convergents() }
 }
 
 // An expansion that has only fractions in it is sure to end.
@@ -91,7 +83,7 @@ pub fn Expansion.is_finite(self) -> Bool {
     @quotient.rational_admits_all(guess)
   }
 
-  @endless_sources == 0
+  @quotient.endless_sources() == 0
 }
 
 // Whether the latest fraction is the answer itself.
@@ -109,8 +101,7 @@ pub fn Expansion.is_exact(self) -> Bool {
   @convergents.term_count > 0 and @quotient.has_ended()
 }
 
-// Gives up after `effort` reads for each endless source, so that a long sum gets as far as a short
-// one does.
+// Gives up if the term needs more than `effort` reads from any one endless source.
 pub fn Expansion.next_term(edit self, effort: u32) -> Integer {
   claim identical(@question, old @question)
   claim every guess: Guess {
@@ -127,8 +118,8 @@ pub fn Expansion.next_term(edit self, effort: u32) -> Integer {
 
   claim if succeeds { @has_reached(result) }
 
-  var allowance = Effort { reads_left: @endless_sources * effort }
-  term = @quotient.next_term(edit allowance) catch stop {
+  var efforts = List.filled(@quotient.endless_sources(), Effort { reads_left: effort })
+  term = @quotient.next_term(edit efforts) catch stop {
     proof stopping_stays_on_track(old self, @quotient, is_by_zero: stop is :division_by_zero)
     proof @quotient.admits_some_guess()
     fail stop

@@ -19,7 +19,12 @@ pub type Operation { corners: Corners, left: Input, right: Input, last_read: Sid
   }
 
 // Until an input has begun it could be anything, and the corners say nothing about the result.
-type Input { stream: Stream, has_begun: Bool = false }
+type Input { stream: Stream, endless_sources: Size, has_begun: Bool = false }
+  claim @endless_sources == @stream.irrationals().size
+
+fn Input.new(take stream: Stream) -> Input {
+  Input { endless_sources: stream.endless_sources(), stream }
+}
 
 pub spec fn Stream.irrationals(self) -> [Irrational] {
   match self {
@@ -100,8 +105,9 @@ pub spec fn arithmetic(x: Ratio, operator: Operator, y: Ratio) -> Ratio {
   }
 }
 
-// How many more pieces may be read from endless sources. Finite ones are free, so that arithmetic
-// on fractions is never cut short.
+// How many more pieces may be read from one endless source. Each has its own, since the time that
+// its reads take goes as the square of their number. Finite sources are free, so that arithmetic on
+// fractions is never cut short.
 pub data Effort { reads_left: Size }
 
 const digits_per_read = 6
@@ -127,12 +133,12 @@ pub fn Stream.combine(take self, operator: Operator, take other: Stream) -> Stre
   :operation(Box.of(Operation(self, operator, other)))
 }
 
-pub fn Stream.endless_sources(self) -> Size {
+fn Stream.endless_sources(self) -> Size {
   claim result == @irrationals().size
 
   match self {
     :source(source) => Int(source.is_endless())
-    :operation(inner) => inner.left.stream.endless_sources() + inner.right.stream.endless_sources()
+    :operation(inner) => inner.endless_sources()
   }
 }
 
@@ -144,7 +150,7 @@ fn Stream.has_ended(self) -> Bool {
   }
 }
 
-fn Stream.next_piece(edit self, edit effort: Effort) -> Piece {
+fn Stream.next_piece(edit self, edit efforts: [Effort]) -> Piece {
   claim not (old self).has_ended()
   claim @irrationals() == (old self).irrationals()
   claim if fails :out_of_effort { @irrationals().size > 0 }
@@ -158,22 +164,25 @@ fn Stream.next_piece(edit self, edit effort: Effort) -> Piece {
 
   match edit self {
     :source(source) if source.is_endless() => {
+      edit effort = efforts[0]
       if effort.reads_left == 0 { fail Stop.out_of_effort }
       piece = source.next_piece()
       effort.charge(piece)
       piece
     }
     :source(source) => source.next_piece()
-    :operation(operation) => operation.next_piece(edit effort, only_terms: false)
+    :operation(operation) => operation.next_piece(edit efforts, only_terms: false)
   }
 }
 
 pub fn Operation.new(take left: Stream, operator: Operator, take right: Stream) -> Operation {
-  Operation {
-    corners: Corners(operator),
-    left: Input { stream: left },
-    right: Input { stream: right },
-  }
+  Operation { corners: Corners(operator), left: Input(left), right: Input(right) }
+}
+
+pub fn Operation.endless_sources(self) -> Int {
+  claim result == @irrationals().size
+
+  @left.endless_sources + @right.endless_sources
 }
 
 pub fn Operation.has_ended(self) -> Bool { @corners.is_infinite() }
@@ -192,9 +201,10 @@ pub fn Operation.known_corners(self) -> read Corners? {
   if @left.has_begun and @right.has_begun { @corners } else { none }
 }
 
-// Reads the inputs until the next term is certain. If the effort runs out, nothing is lost, and a
-// later call carries on.
-pub fn Operation.next_term(edit self, edit effort: Effort) -> Integer {
+// Reads the inputs until the next term is certain. There's an effort for each endless source, from
+// left to right. If one runs out, nothing is lost, and a later call carries on.
+pub fn Operation.next_term(edit self, edit efforts: [Effort]) -> Integer {
+  require efforts.size == @endless_sources()
   claim @irrationals() == (old self).irrationals()
   claim if fails :out_of_effort { @irrationals().size > 0 }
   claim every guess: Guess {
@@ -205,10 +215,10 @@ pub fn Operation.next_term(edit self, edit effort: Effort) -> Integer {
     }
   }
 
-  @next_piece(edit effort, only_terms: true).low
+  @next_piece(edit efforts, only_terms: true).low
 }
 
-fn Operation.next_piece(edit self, edit effort: Effort, only_terms: Bool) -> Piece {
+fn Operation.next_piece(edit self, edit efforts: [Effort], only_terms: Bool) -> Piece {
   require not @has_ended()
   claim if succeeds and only_terms { result.width.value() == 1 and result.scale.value() == 1 }
   claim @irrationals() == (old self).irrationals()
@@ -221,8 +231,8 @@ fn Operation.next_piece(edit self, edit effort: Effort, only_terms: Bool) -> Pie
     }
   }
 
-  if not @left.has_begun { @read(:left, edit effort) }
-  if not @right.has_begun { @read(:right, edit effort) }
+  if not @left.has_begun { @read(:left, edit efforts) }
+  if not @right.has_begun { @read(:right, edit efforts) }
   loop {
     invariant @left.has_begun and @right.has_begun and not @has_ended()
     invariant every guess: Guess {
@@ -238,7 +248,7 @@ fn Operation.next_piece(edit self, edit effort: Effort, only_terms: Bool) -> Pie
       return piece
     }
 
-    @read(@side_to_read(), edit effort)
+    @read(@side_to_read(), edit efforts)
   }
 }
 
@@ -261,7 +271,7 @@ fn Operation.side_to_read(self) -> Side {
   @corners.vaguer_side() else if @last_read is :right { :left } else { :right }
 }
 
-fn Operation.read(edit self, side: Side, edit effort: Effort) {
+fn Operation.read(edit self, side: Side, edit efforts: [Effort]) {
   claim @irrationals() == (old self).irrationals()
   claim if fails :out_of_effort { @irrationals().size > 0 }
   claim if succeeds {
@@ -279,8 +289,9 @@ fn Operation.read(edit self, side: Side, edit effort: Effort) {
     }
   }
 
+  first = if side is :left { 0 } else { @left.endless_sources }
   edit input = if side is :left { @left } else { @right }
-  piece = input.stream.next_piece(edit effort) catch stop {
+  piece = input.stream.next_piece(edit efforts[first..first + input.endless_sources]) catch stop {
     proof stopping_keeps_value(old self, @left, @right, side)
     fail stop
   }

@@ -8,13 +8,15 @@ fn root(n: Int) -> Stream {
   :source(Source.square_root(Fraction(Integer(n), Integer(1))))
 }
 
+// Checks that the sources take no more than `reads` between them.
 fn terms(take left: Stream, operator: Operator, take right: Stream, reads: Size = 500) -> Text {
   var operation = Operation(left, operator, right), found = List<Text>()
-  var effort = Effort { reads_left: reads }
+  var efforts = List.filled(operation.endless_sources(), Effort { reads_left: reads })
   while found.size < 10 and not operation.has_ended() {
-    found.push("{operation.next_term(edit effort)}")
+    found.push("{operation.next_term(edit efforts)}")
   }
 
+  expect efforts.sum(effort => reads - effort.reads_left) <= reads
   found.join(" ")
 }
 
@@ -34,9 +36,18 @@ test "irrational results have their published terms" {
 test "an input is read only until the term is certain" {
   // sqrt(2) + 1/2 is in 1.5 to 2.5 after one read, 1.83 to 2 after two, and 1.9 to 1.93 after
   // three.
-  var sum = Operation(root(2), :add, over(1, 2)), effort = Effort { reads_left: 10 }
-  expect sum.next_term(edit effort) == Integer(1)
-  expect effort.reads_left == 7
+  var sum = Operation(root(2), :add, over(1, 2)), efforts = [Effort { reads_left: 10 }]
+  expect sum.next_term(edit efforts) == Integer(1)
+  expect efforts[0].reads_left == 7
+}
+
+test "each source spends its own effort" {
+  // The first two sources are done with after one read each, and the last two never settle.
+  nothing = over(0, 1).combine(:multiply, root(2)).combine(:multiply, root(3))
+  var quotient = Operation(nothing.combine(:add, root(5)), :divide, root(5))
+  var efforts = [10, 20, 30, 40].map(reads_left => Effort { reads_left })
+  expect quotient.next_term(edit efforts) fails :out_of_effort
+  expect efforts.map(effort => effort.reads_left) == [9, 19, 0, 10]
 }
 
 test "zero times an endless stream ends" {
@@ -98,15 +109,15 @@ test "a long term takes more effort than a short one" {
   // The root's first term has 61 digits, and it takes two terms to see that it's below the next.
   square = Fraction.whole(integer.power_of_ten(120).plus(integer.one))
   var product = Operation(:source(Source.square_root(square)), :multiply, over(1, 1))
-  var effort = Effort { reads_left: 100 }
-  expect product.next_term(edit effort) == integer.power_of_ten(60)
-  expect effort.reads_left == 100 - 2 * 11
+  var efforts = [Effort { reads_left: 100 }]
+  expect product.next_term(edit efforts) == integer.power_of_ten(60)
+  expect efforts[0].reads_left == 100 - 2 * 11
 }
 
 test "no term takes more than 100 reads, however long it is" {
   square = Fraction.whole(integer.power_of_ten(4000).plus(integer.one))
   var product = Operation(:source(Source.square_root(square)), :multiply, over(1, 1))
-  var effort = Effort { reads_left: 1000 }
-  expect product.next_term(edit effort) == integer.power_of_ten(2000)
-  expect effort.reads_left == 1000 - 2 * 100
+  var efforts = [Effort { reads_left: 1000 }]
+  expect product.next_term(edit efforts) == integer.power_of_ten(2000)
+  expect efforts[0].reads_left == 1000 - 2 * 100
 }
