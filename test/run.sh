@@ -8,8 +8,10 @@ grep -q 6527 out
 
 # Output that can't be written is an error.
 if [ -w /dev/full ]; then
-  code=0
-  "$PROGRAM" 12km > /dev/full 2> err || code=$?
-  [ "$code" = 4 ]
-  grep -q 'the output is incomplete' err
+  for argument in 12km --units --help; do
+    code=0
+    "$PROGRAM" "$argument" > /dev/full 2> err || code=$?
+    [ "$code" = 4 ]
+    grep -q 'the output is incomplete' err
+  done
 fi
