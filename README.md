@@ -39,8 +39,8 @@ expression has decimal numbers, units, `+ - * /`, parentheses, `pi`, `sqrt(x)` a
 | `--plain` | Prints `TERM P/Q` lines, and then `exact`, `more`, `between P/Q P/Q` or `unbounded`. |
 
 It exits with 0 for an answer, 1 for a bad expression, 2 for a bad option, 3 if a term didn't settle,
-and 4 if the output couldn't be written. 5,000 terms take from 0.05 s, with one square root, to
-a few seconds, with two of them and pi.
+4 if the output couldn't be written, and 141 if its reader went away. 5,000 terms take from 0.05 s,
+with one square root, to a few seconds, with two of them and pi.
 
 ## How sure is it?
 The proofs begin once the two expressions have been read, as a formula of fractions, square roots

@@ -93,14 +93,29 @@ fn complain(exit: Exit, message: Str) -> Exit {
   exit
 }
 
+fn lose_output(lost: io.Error) -> Exit {
+  if lost.reason is :closed { return :pipe_closed }
+  complain(:output_lost, "the output is incomplete: {lost}")
+}
+
+fn print_help(lines: [LogLine]) -> Exit {
+  for line in lines {
+    io.write_stdout("{line}\n") catch lost { return lose_output(lost) }
+  }
+
+  :answered
+}
+
 fn main() -> u8 {
-  options = cli.read<Options>("giraffes") catch e { return cli.report(e) }
+  options = cli.read<Options>("giraffes", prints_help: false) catch e {
+    return if e.reason is :help { print_help(e.help).code } else { cli.report(e) }
+  }
+
   exit = run(options) catch e {
     match e {
       BadQuestion(bad) => complain(:bad_question, bad.message)
       Mistake(mistake) => complain(:bad_question, mistake.message())
-      io.Error(lost) if lost.reason is :closed => :pipe_closed
-      io.Error(lost) => complain(:output_lost, "the output is incomplete: {lost}")
+      io.Error(lost) => lose_output(lost)
     }
   }
 

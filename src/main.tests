@@ -100,6 +100,15 @@ test "the catalogue is listed" with scenarios {
   })
 }
 
+test "the help is printed" with scenarios {
+  with_tool(() => {
+    result = run_command("--help")
+    expect result.exit_code == 0 and result.stderr == ""
+    expect result.stdout.starts_with("usage: giraffes [options] [DISTANCE] [UNIT]\n")
+    expect result.stdout.ends_with("\n  -h, --help\n")
+  })
+}
+
 test "every unit has its length" with scenarios {
   with_tool(() => {
     for unit in Unit.all {
