@@ -58,7 +58,8 @@ and pi. They're for numbers of any size, and for calls that return.
   fraction arithmetic. One that divides by zero gets no term, and no other is refused for that while
   its terms are being found.
 - The big integers add, subtract, multiply, divide, compare and take square roots exactly, and are
-  read and written digit for digit (src/natural.stet, src/integer.stet).
+  read and written digit for digit. No run of digits is refused (src/natural.stet,
+  src/integer.stet).
 - With `--plain`, a term's line and the last line are made of exactly those numbers.
 
 **Where the proofs stop.** The prover has no irrational numbers. So each root or pi has a *window*,

@@ -28,6 +28,7 @@ pub fn Integer.new(n: Int) -> Integer {
 
 // Returns none unless the text is one or more decimal digits.
 pub fn Integer.parse_digits(digits: Str) -> Integer? {
+  claim (result is not none) == natural.is_numeral(digits)
   claim if result is some(n) { n.value() == value_of_digits(digits, 10) }
 
   signed(false, try Natural.parse(digits))

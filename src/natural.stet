@@ -252,14 +252,20 @@ pub fn Natural.square_root(self) -> Natural {
   }
 }
 
+pub spec fn is_numeral(text: [u8]) -> Bool {
+  text.size > 0 and every at in 0..text.size { '0' <= text[at] <= '9' }
+}
+
 // Returns none unless the text is one or more decimal digits.
 pub fn Natural.parse(digits: Str) -> Natural? {
+  claim (result is not none) == is_numeral(digits)
   claim if result is some(n) { n.value() == value_of_digits(digits, 10) }
 
   if digits.is_empty() { return none }
 
   var limbs = List<Limb>(), end = digits.size
   while end > 0 {
+    invariant every at in end..digits.size { '0' <= digits[at] <= '9' }
     invariant value_of_digits(digits, 10)
       == value_of_digits(digits.bytes[..end], 10) * place(limbs.size) + value_of(limbs)
 

@@ -124,6 +124,11 @@ pub fn diagonal(sides: [Quantity]) -> Quantity {
 pub fn Quantity.measured_in(take self, take unit: Quantity) -> Expansion {
   claim fails == (@dimension != unit.dimension)
   claim if succeeds {
+    result.convergents.term_count == 0
+      and result.question.irrationals() == @amount.irrationals() + unit.amount.irrationals()
+  }
+
+  claim if succeeds {
     every guess: Guess {
       result.answer(guess)
         == arithmetic(@amount.value(guess.left()), :divide, unit.amount.value(guess.right()))
