@@ -265,7 +265,6 @@ pub fn Natural.parse(digits: Str) -> Natural? {
 
   var limbs = List<Limb>(), end = digits.size
   while end > 0 {
-    invariant every at in end..digits.size { '0' <= digits[at] <= '9' }
     invariant value_of_digits(digits, 10)
       == value_of_digits(digits.bytes[..end], 10) * place(limbs.size) + value_of(limbs)
 

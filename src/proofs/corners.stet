@@ -106,8 +106,8 @@ pub proof fn corners_fix_tail(known: Corners, x: Ratio, y: Ratio) {
   require x.bottom > 0 or known.ignores(:left), y.bottom > 0 or known.ignores(:right)
   claim known.at(x, y).is_tail(known.is_infinite())
 
-  blend_keeps_tail(known.neither.value(), known.left.value(), x)
-  blend_keeps_tail(known.right.value(), known.both.value(), x)  // And the opposite edge.
+  blend_keeps_tail(known.neither.value(), known.left.value(), x)  // One edge of the square.
+  blend_keeps_tail(known.right.value(), known.both.value(), x)    // And the opposite edge.
   blend_keeps_tail(
     blend(known.neither.value(), known.left.value(), x),
     blend(known.right.value(), known.both.value(), x),
