@@ -2,7 +2,12 @@
 
 ## Open questions
 - Should `sqrt` and `diagonal` take irrational amounts? The spec has Gosper's method only add,
-  multiply and divide, so `diagonal(1 bathtub diagonal, 1 m)` is refused with a message.
+  multiply and divide, so `diagonal(1 bathtub diagonal, 1 m)` is refused with a message. So is
+  `sqrt(pi / pi)`, since any endless root or pi inside counts.
+- Should the default effort grow with the question? It's fixed, so a question with extreme numbers
+  or nesting can give up on a term that a larger `--effort` would settle (see below). Growing it
+  would also make such a question slower to give up when it can never settle.
+- Should `Mm` be refused? Names are read in any case, so it's a millimeter, and not a megameter.
 
 ## Rules that must always hold
 1. A term that I've been shown is never taken back: it's a term of the true answer.
@@ -20,13 +25,15 @@
 - A unit's name may be singular or plural, in any case, with a space, `-` or `_` between its words.
   So `km-m` is an unknown unit, and `km - m` is a difference.
 - A distance may be zero or negative. Its first term is rounded down, and `-3 1/2` means -3.5.
-- Dividing by a rational zero is an error. Dividing by something like `pi - pi` never settles, and
-  has no interval.
+- Dividing by something like `pi - pi` never settles, and has no interval. Dividing by a rational
+  zero is an error, unless the effort runs out before it's reached, as in `1/(pi - pi) + 1/0`.
 - Effort starts again for each term. Each root or pi has its own, and the command gives up when it
   needs one that has run out. A term that's read counts once more for every 6 digits that it has, up
   to 100 reads. Rational inputs take none.
-- An irrational answer with a term of many hundreds of digits may need more than the default effort.
-  So may a root or pi that's hundreds of operations deep, since each of them reads ahead.
+- A question may need more than the default effort if its answer, or any part of it, is irrational
+  and has a term of many hundreds of digits, as `sqrt(2)` does once it's divided by 10^2000. So may
+  a root or pi that's hundreds of operations deep, since each of them reads ahead. Until both the
+  distance and the unit are roughly known, there's no interval to report.
 - The fractions for terms are in lowest terms. An interval's ends may not be.
 - An expression can be nested 200 deep, which protects the stack. A unit is one level, whatever its
   definition. An expression's length has no limit.

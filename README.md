@@ -38,9 +38,13 @@ expression has decimal numbers, units, `+ - * /`, parentheses, `pi`, `sqrt(x)` a
 | `-e`, `--effort N` | Gives up on a term that needs more than N reads of any one root or pi. The default is 1000. |
 | `--plain` | Prints `TERM P/Q` lines, and then `exact`, `more`, `between P/Q P/Q` or `unbounded`. |
 
-It exits with 0 for an answer, 1 for a bad expression, 2 for a bad option, 3 if a term didn't settle,
-4 if the output couldn't be written, and 141 if its reader went away. 5,000 terms take from 0.05 s,
-with one square root, to a few seconds, with two of them and pi.
+It exits with 0 for an answer, 1 for a bad expression, 2 for a bad option, 3 if a term didn't
+settle, 4 if the output couldn't be written, and 141 if its reader went away.
+
+5,000 terms take from 0.05 s, with one square root, to a few seconds, with two of them and pi.
+Giving up takes about 0.1 s for each pi that uses up its effort. The time goes as the square of a
+number's length, so one with 10,000 digits can hold up the first term for seconds, and one with
+100,000 for many minutes.
 
 ## How sure is it?
 The proofs begin once the two expressions have been read, as a formula of fractions, square roots
@@ -76,7 +80,8 @@ irrational numbers among them is ordinary mathematics, and isn't checked. Pi is 
 - Each unit's length, against that model's own table.
 - That pi's continued fraction is pi, against Machin's formula.
 - That the command finishes: it comes to the end of a rational answer, settles the terms that it
-  should, gives up on the others within `--effort`, and doesn't crash.
+  should, gives up on the others within `--effort`, and doesn't crash. No root or pi can spend
+  another's effort.
 - That there's an interval to report once a term has been printed, and that it's narrow.
 - The prose, including its mixed numbers and where it puts each number, the exit codes, and that the
   lines reach the output.

@@ -272,6 +272,22 @@ test "the default effort is 1000" with scenarios {
   })
 }
 
+test "a division by zero is refused only if it's reached" with scenarios {
+  with_tool(() => {
+    expect run_command("--plain -e 20 '1/0 + 1/(pi - pi)' 1") == refused("can't divide by zero")
+    expect run_command("--plain -e 20 '1/(pi - pi) + 1/0' 1")
+      == printed(["unbounded"], exit_code: 3)
+  })
+}
+
+test "a part with a very long term holds up the answer until there's more effort" with scenarios {
+  question = "'sqrt(3) + sqrt(2) / 1{"0".repeat(200)}' 1"
+  with_tool(() => {
+    expect run_command("--plain -e 100 {question}") == printed(["unbounded"], exit_code: 3)
+    expect run_command("--plain -e 300 {question}") == run_command("--plain 'sqrt(3)' 1")
+  })
+}
+
 type SomeEffort = Int where 1 <= it <= 30
 
 // An input that can spend the effort of others takes ever longer to give up as they're added.
