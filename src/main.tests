@@ -303,7 +303,12 @@ test "no input is read further because a question has others" (
   others = squares.map(square => if square is some(n) { " + 0 * sqrt({n})" } else { " + 0 * pi" })
   with_tool(() => {
     command = "--plain -n {compared_terms} -e {effort} --"
-    expect run_command("{command} '({dividend}) + (0{others.join("")}) m' '{divisor}'")
-      == run_command("{command} '({dividend}) + 0 m' '{divisor}'")
+    expect unquoted(run_command("{command} '({dividend}) + (0{others.join("")}) m' '{divisor}'"))
+      == unquoted(run_command("{command} '({dividend}) + 0 m' '{divisor}'"))
   })
+}
+
+// Leaves out the lines of a complaint that quote the question.
+fn unquoted(result: CommandResult) -> CommandResult {
+  CommandResult { ..result, stderr: result.stderr.cut('\n').0 }
 }
