@@ -1,13 +1,9 @@
 # Notes
 
 ## Open questions
-- Should `sqrt` and `diagonal` take irrational amounts? The spec has Gosper's method only add,
-  multiply and divide, so `diagonal(1 bathtub diagonal, 1 m)` is refused with a message. So is
-  `sqrt(pi / pi)`, since any endless root or pi inside counts.
-- Should the default effort grow with the question? It's fixed, so a question with extreme numbers
-  or nesting can give up on a term that a larger `--effort` would settle (see below). Growing it
-  would also make such a question slower to give up when it can never settle.
-- Should `Mm` be refused? Names are read in any case, so it's a millimeter, and not a megameter.
+- If a term's fraction can't be told from the limit, should a verdict that's certain still be given?
+  It can happen only to the first term, as for 2.7 pizza crusts within 0.7 of one. The command gives
+  up, since it would be guessing where the terms stop.
 
 ## Rules that must always hold
 1. A term that I've been shown is never taken back: it's a term of the true answer.
@@ -16,6 +12,11 @@
 4. The command never hangs on a term. If it gives up, the true answer is in the interval it reports.
 5. No number overflows or is rounded, however long it gets.
 6. I see the first term at once, and a few thousand within seconds.
+7. The verdict really is within my margin, and no fraction with a smaller denominator is.
+8. A margin never changes a term that I'm shown, only where the terms stop.
+9. Whatever the margin, the command never hangs, and an interval that it reports holds the true
+   answer.
+10. If my distance, unit and margin are all rational, the command never gives up.
 
 ## Other rules
 - The distance and the unit have to measure the same kind of thing, and so do the parts of a sum.
@@ -23,7 +24,8 @@
 - A unit with no operator multiplies the product before it. So `1/2 km` is 500 m, and to divide by
   2 km you write `/ (2 km)`.
 - A unit's name may be singular or plural, in any case, with a space, `-` or `_` between its words.
-  So `km-m` is an unknown unit, and `km - m` is a difference.
+  So `km-m` is an unknown unit, `km - m` is a difference, and `Mm` is a millimeter.
+- Any endless root or pi makes an amount irrational, so `sqrt(pi / pi)` is refused.
 - A distance may be zero or negative. Its first term is rounded down, and `-3 1/2` means -3.5.
 - Dividing by something like `pi - pi` never settles, and has no interval. Dividing by a rational
   zero is an error, unless the effort runs out before it's reached, as in `1/(pi - pi) + 1/0`.
@@ -37,3 +39,11 @@
 - The fractions for terms are in lowest terms. An interval's ends may not be.
 - An expression can be nested 200 deep, which protects the stack. A unit is one level, whatever its
   definition. An expression's length has no limit.
+- A percentage is one unsigned decimal number, and may have spaces before its `%`. So `1/2%` is
+  refused.
+- A margin that can't be told from zero isn't refused. The first term is printed, and then the
+  command gives up.
+- Effort starts again for the margin's sign, for each fraction that's judged and for the verdict.
+  Each tries a few reads first, and so may take up to 2 1/3 times `--effort` in all.
+- With irrational inputs, a tie between two whole numbers never settles, as for 2.5 pizza crusts
+  within 1 m. Nor does a fraction that's exactly on the limit, even if it's 0 and the margin is 100%.
