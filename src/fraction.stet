@@ -28,7 +28,7 @@ pub fn Fraction.combine(self, operator: Operator, other: Fraction) -> Fraction {
   }
 }
 
-fn Fraction.is_below(self, other: Fraction) -> Bool {
+pub fn Fraction.is_below(self, other: Fraction) -> Bool {
   require @denominator.is_positive(), other.denominator.is_positive()
 
   @numerator.times(other.denominator).is_below(other.numerator.times(@denominator))
