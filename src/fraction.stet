@@ -28,6 +28,8 @@ pub fn Fraction.combine(self, operator: Operator, other: Fraction) -> Fraction {
   }
 }
 
+pub fn Fraction.negated(self) -> Fraction { Fraction(@numerator.negated(), @denominator) }
+
 pub fn Fraction.is_below(self, other: Fraction) -> Bool {
   require @denominator.is_positive(), other.denominator.is_positive()
 
