@@ -5,7 +5,7 @@ import ./convergents { Convergents, fractions_close_in }
 import ./corners { Corners }
 import ./fraction { Fraction }
 import ./guess { Guess }
-import ./integer { Integer }
+import ./integer { Integer, one }
 import ./ratio { Ratio, ratio, same_keeps_tail, weighing_keeps_same }
 import ./source { Irrational }
 import ./stream { Effort, Operation, State, Stream, arithmetic }
@@ -74,6 +74,14 @@ pub fn Expansion.new(take dividend: Stream, take divisor: Stream) -> Expansion {
   Expansion { question: proof_only(quotient), quotient, convergents: Convergents() }
 }
 
+// The expansion of one amount. Dividing an operation by 1 would hide all that it knows until it had
+// settled a term, which for `pi / 10^2000` takes 2,000 digits of pi.
+pub fn Expansion.of(take amount: Stream) -> Expansion {
+  :operation(quotient) =
+    amount else return Expansion(amount, :source(:rational(Fraction.whole(one))))
+  Expansion { question: proof_only(quotient), quotient, convergents: Convergents() }
+}
+
 // An expansion that has only fractions in it is sure to end.
 pub fn Expansion.is_finite(self) -> Bool {
   claim result == (@question.irrationals().size == 0)
@@ -118,7 +126,24 @@ pub fn Expansion.next_term(edit self, effort: u32) -> Integer {
 
   claim if succeeds { @has_reached(result) }
 
-  var efforts = List.filled(@quotient.endless_sources(), Effort { reads_left: effort })
+  var efforts = @fresh_efforts(effort)
+  @find_term(edit efforts)
+}
+
+// Finds up to `count` more terms, which have one effort between them.
+pub fn Expansion.read_ahead(edit self, count: Size, effort: u32) {
+  var efforts = @fresh_efforts(effort)
+  for _ in 0..count {
+    if @is_exact() { return }
+    _ = @find_term(edit efforts)
+  }
+}
+
+fn Expansion.fresh_efforts(self, effort: u32) -> List<Effort> {
+  List.filled(@quotient.endless_sources(), Effort { reads_left: effort })
+}
+
+fn Expansion.find_term(edit self, edit efforts: [Effort]) -> Integer {
   term = @quotient.next_term(edit efforts) catch stop {
     proof stopping_stays_on_track(old self, @quotient, is_by_zero: stop is :division_by_zero)
     proof @quotient.admits_some_guess()
@@ -142,6 +167,16 @@ pub fn Expansion.interval(self) -> Interval? {
   proof ends_bound_answer(self, rest, ends, low.value(), high.value())
   suspect = rest.nearby_whole().map(whole => @convergents.followed_by(Fraction.whole(whole)))
   Interval { low, high, suspect }
+}
+
+// What the terms alone say of the answer.
+pub fn Expansion.bracket(self) -> Interval {
+  require @convergents.term_count > 0
+
+  near = @convergents.latest
+  far = if @is_exact() { near } else { @convergents.followed_by(Fraction.whole(one)) }
+  (low, high) = if @convergents.is_too_low() { (near, far) } else { (far, near) }
+  Interval { low, high, suspect: none }
 }
 
 // After any term, the latest fraction is on the side of the answer that `is_too_low` says, unless

@@ -1,0 +1,49 @@
+// What's known so far of a number, which is read further only when a decision needs more.
+import ./bounds { Bounds }
+import ./expansion { Expansion, Interval }
+
+// It's read in rounds, so that an easy decision doesn't spend the whole effort on a number that's
+// stuck. `allowance` is how many terms the current decision's latest round could find.
+pub type Estimate {
+  pub readonly expansion: Expansion,
+  pub readonly interval: Interval? = none,
+  pub readonly divides_by_zero: Bool = false,
+  allowance: Size = 0,
+}
+
+const first_allowance = 16
+const allowance_growth = 4
+
+pub fn Estimate.new(take expansion: Expansion) -> Estimate { Estimate { expansion } }
+
+pub fn Estimate.bounds(self) -> Bounds? {
+  @interval.map(known => Bounds { low: known.low, high: known.high })
+}
+
+// Effort starts again for each decision.
+pub fn Estimate.renew_effort(edit self) { @allowance = 0 }
+
+// The last round is the one that has the whole effort. A rational number takes none.
+pub fn Estimate.can_narrow(self, effort: u32) -> Bool {
+  if @divides_by_zero or @expansion.is_exact() { return false }
+  @expansion.is_finite() or @allowance < effort
+}
+
+// Reads one more round, if there's one left.
+pub fn Estimate.narrow(edit self, effort: u32) {
+  if not @can_narrow(effort) { return }
+
+  @allowance = max(@allowance * allowance_growth, first_allowance)
+  terms_before = @expansion.convergents.term_count
+  @expansion.read_ahead(@allowance, u32(min(@allowance, effort))) catch stop {
+    @divides_by_zero = stop is :division_by_zero
+
+    // This is narrower than a bracket, but its ends can be far longer, and slow to work with.
+    if @expansion.convergents.term_count == terms_before or @allowance >= effort {
+      @interval = @expansion.interval()
+      return
+    }
+  }
+
+  @interval = @expansion.bracket()
+}
