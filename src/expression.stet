@@ -1,5 +1,6 @@
-// Reads a distance or a unit, such as "2 * (3.5 km + 40 bathtub diagonals)".
+// Reads a distance, a unit or a margin, such as "2 * (3.5 km + 40 bathtub diagonals)".
 //
+//     margin  = number "%" | sum
 //     sum     = product { ("+" | "-") product }
 //     product = factor { ("*" | "/") factor | unit }
 //     factor  = "-" factor | number | unit | "pi" | "(" sum ")"
@@ -9,7 +10,7 @@
 import scan { Scanner }
 import ./fraction { Fraction, Operator }
 import ./integer { Integer }
-import ./quantity { Mistake, Quantity }
+import ./quantity { Margin, Mistake, Quantity }
 import ./units { Unit }
 
 const digits = ascii_set("0123456789")
@@ -24,6 +25,17 @@ pub fn parse(text: Str) -> Quantity fails scan.ParseError {
   total = parse_sum(edit input, depth: 0)
   if input.skip_to_token() is not none { fail input.error("expected +, -, * or /") }
   total
+}
+
+pub fn parse_margin(text: Str) -> Margin fails scan.ParseError {
+  if not text.has('%') { return :amount(parse(text)) }
+
+  var input = scan.new(text)
+  _ = input.skip_to_token()
+  percent = parse_number(edit input)
+  input.expect_token("%")
+  if input.skip_to_token() is not none { fail input.error("expected nothing after %") }
+  :share(percent.combine(:divide, Fraction.whole(Integer(100))))
 }
 
 fn length_of(unit: Unit) -> Quantity {
@@ -97,7 +109,7 @@ fn parse_factor(edit input: Scanner, depth: Size) -> Quantity {
 
   match next {
     some('(') => parse_group(edit input, depth + 1)
-    some('0'..='9' | '.') => parse_number(edit input)
+    some('0'..='9' | '.') => Quantity.number(:rational(parse_number(edit input)))
     some(c) if letters.has(c) => parse_unit(edit input)
     else => fail input.error("expected a number or a unit")
   }
@@ -110,13 +122,13 @@ fn parse_group(edit input: Scanner, depth: Size) -> Quantity {
   inner
 }
 
-fn parse_number(edit input: Scanner) -> Quantity {
+fn parse_number(edit input: Scanner) -> Fraction {
   at = input.offset()
   whole = input.eat_while(digits)
   decimals = if input.eat(".") { input.eat_while(digits) } else { "" }
   numerator =
     Integer.parse_digits(whole + decimals) else fail input.error_at(at, "expected a digit")
-  Quantity.number(:rational(Fraction(numerator, integer.power_of_ten(decimals.size))))
+  Fraction(numerator, integer.power_of_ten(decimals.size))
 }
 
 fn parse_unit(edit input: Scanner) -> Quantity {

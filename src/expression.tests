@@ -91,3 +91,17 @@ test "a dimension follows the arithmetic, to any power" {
   expect parse("diagonal(1 / m, 2 / m)").dimension == -1
   expect complaint("sqrt(1 / m)") == "1: a length to the power -1 has no square root"
 }
+
+fn margin_of(text: Str) -> Text {
+  margin = parse_margin(text) catch e { return "{e.column}: {e.message}" }
+  if margin is :share(share) { "{share}" } else { "an amount" }
+}
+
+test "a margin is an expression, or one decimal number with a percent sign" {
+  expect margin_of("toast diagonal / 1000") == "an amount"
+  expect margin_of("1%") == "1/100"
+  expect margin_of(" .25 % ") == "25/10000"
+  expect margin_of(each("%", "-1%", "pi%", "(1)%")) == "1: expected a digit"
+  expect margin_of("1/2%").starts_with("2: expected")
+  expect margin_of(each("1%%", "1%m")) == "3: expected nothing after %"
+}

@@ -10,12 +10,17 @@ import ./stream { Stream, arithmetic }
 // on.
 pub data Quantity { amount: Stream, dimension: Int }
 
+// How far from the distance is close enough. A share of 1/100 is 1% of the distance's size.
+pub type Margin = amount(Quantity) | share(Fraction)
+
 pub type Mistake =
   | mismatch(Int, Int)  // two dimensions that have to be the same
   | root_of_odd_dimension(Int)
   | root_of_negative
   | root_of_irrational
   | division_by_zero
+  | margin_of_wrong_kind(Int)  // the dimension that it should have
+  | margin_not_positive
 
 pub fn Mistake.message(self) -> Text {
   match self {
@@ -24,6 +29,8 @@ pub fn Mistake.message(self) -> Text {
     :root_of_negative => "a negative number has no square root, and your commute is real"
     :root_of_irrational => "sqrt and diagonal take only rational amounts"
     :division_by_zero => "can't divide by zero"
+    :margin_of_wrong_kind(wanted) => "the margin has to be {dimension_name(wanted)} or a percentage"
+    :margin_not_positive => "the margin has to be more than zero"
   }
 }
 

@@ -1,0 +1,145 @@
+// Decides which fractions are within the margin, and which of those is the simplest. It reads its
+// own copy of the answer, so it can look ahead without changing the terms that are printed.
+import ./bounds { Bounds }
+import ./estimate { Estimate }
+import ./expansion { Expansion }
+import ./fraction { Fraction }
+import ./integer { Integer, one }
+import ./quantity { Margin, Mistake, Quantity }
+import ./simplest { simplest_between }
+
+pub type Judge { pub readonly answer: Estimate, reach: Reach, effort: u32 }
+
+// How far a fraction may be from the answer, in units. An amount and the unit are estimated apart,
+// since their quotient may have a term that's huge, or that never settles.
+type Reach =
+  | share(Fraction)
+  | quotient(amount: Estimate, unit: Estimate)
+  | unsettled  // The margin can't be told from zero.
+
+// What wouldn't settle.
+pub type Doubt = margin | fraction | verdict
+
+// `answer` is the distance measured in `unit`. Refuses a margin that's of the wrong kind, or that's
+// known not to be positive.
+pub fn Judge.new(
+  take answer: Expansion,
+  take unit: Quantity,
+  take margin: Margin,
+  effort: u32,
+) -> Judge {
+  reach: Reach = match take margin {
+    :share(share) => {
+      if not share.numerator.is_positive() { fail Mistake.margin_not_positive }
+      :share(share)
+    }
+    :amount(amount) => {
+      if amount.dimension != unit.dimension { fail Mistake.margin_of_wrong_kind(unit.dimension) }
+      var size = Estimate(Expansion.of(amount.amount))
+      if check_positive(edit size, effort) {
+        :quotient(size, Estimate(Expansion.of(unit.amount)))
+      } else {
+        :unsettled
+      }
+    }
+  }
+
+  Judge { answer: Estimate(answer), reach, effort }
+}
+
+// Returns false if the effort runs out first.
+fn check_positive(edit margin: Estimate, effort: u32) -> Bool {
+  while margin.can_narrow(effort) {
+    margin.narrow(effort)
+    if margin.divides_by_zero { fail Mistake.division_by_zero }
+    known = margin.bounds() else continue
+    if known.is_positive() { return true }
+    if not known.high.numerator.is_positive() { fail Mistake.margin_not_positive }
+  }
+
+  false
+}
+
+pub fn Judge.is_close_enough(edit self, fraction: Fraction) -> Bool {
+  @decide(:fraction, (answer, reach) => certain_closeness(fraction, answer, reach))
+}
+
+// The simplest fraction that's close enough.
+pub fn Judge.verdict(edit self) -> Fraction {
+  @decide(:verdict, (answer, reach) => certain_verdict(answer, reach))
+}
+
+fn certain_closeness(fraction: Fraction, answer: Bounds, reach: Bounds) -> Bool? {
+  answer.minus(fraction).size().is_at_most(reach)
+}
+
+// Takes the simplest fraction that may be close enough, and returns it if it's sure to be.
+fn certain_verdict(answer: Bounds, reach: Bounds) -> Fraction? {
+  var simplest = simplest_between(
+    answer.low.combine(:subtract, reach.high),
+    answer.high.combine(:add, reach.high),
+  )
+  if simplest.denominator == one {
+    nearest = nearest_whole(answer.low)
+    if nearest.is_below(nearest_whole(answer.high)) { return none }
+    simplest = Fraction.whole(nearest)
+  }
+
+  if certain_closeness(simplest, answer, reach) == true { simplest } else { none }
+}
+
+// Takes the lower of two that tie.
+fn nearest_whole(value: Fraction) -> Integer { value.negated().round().negated() }
+
+// Reads on until the bounds on the answer and on the reach are narrow enough for `decision`.
+fn Judge.decide<T: Owned>(edit self, doubt: Doubt, decision: fn(Bounds, Bounds) -> T?) -> T {
+  @answer.renew_effort()
+  @reach.renew_effort()
+  loop {
+    answer = @answer.bounds()
+    reach = @reach.bounds(answer)
+    if answer is some(x) and reach is some(r) and decision(x, r) is some(decided) { return decided }
+    if not @narrow(answer, reach) {
+      fail if @reach is :unsettled { Doubt.margin } else { doubt }
+    }
+  }
+}
+
+// Narrows the vaguer of the two, or else the other. Returns false if there's no more to try.
+fn Judge.narrow(edit self, answer: Bounds?, reach: Bounds?) -> Bool {
+  (can_narrow_answer, can_narrow_reach) = (@answer.can_narrow(@effort), @reach.can_narrow(@effort))
+  narrows_reach = match (answer, reach) {
+    (none, _) => false
+    (_, none) => true
+    (some(x), some(r)) => can_narrow_reach and (not can_narrow_answer or r.is_wider_than(x))
+  }
+
+  if narrows_reach { @reach.narrow(@effort) } else { @answer.narrow(@effort) }
+  if narrows_reach { can_narrow_reach } else { can_narrow_answer }
+}
+
+fn Reach.bounds(self, answer: Bounds?) -> Bounds? {
+  match self {
+    :share(share) => (try answer).size().times(share)
+    :quotient(amount, unit) => (try amount.bounds()).over((try unit.bounds()).size())
+    :unsettled => none
+  }
+}
+
+fn Reach.renew_effort(edit self) {
+  if edit self is :quotient(amount, unit) {
+    amount.renew_effort()
+    unit.renew_effort()
+  }
+}
+
+fn Reach.can_narrow(self, effort: u32) -> Bool {
+  self is :quotient(amount, unit) and (amount.can_narrow(effort) or unit.can_narrow(effort))
+}
+
+fn Reach.narrow(edit self, effort: u32) {
+  if edit self is :quotient(amount, unit) {
+    amount.narrow(effort)
+    unit.narrow(effort)
+  }
+}
