@@ -1,9 +1,12 @@
 // giraffes DISTANCE [UNIT]
 import cli
 import io
+import scan
 import ./expansion { Expansion }
 import ./expression
-import ./quantity { Mistake, Quantity }
+import ./fraction { Fraction }
+import ./judge { Judge }
+import ./quantity { Mistake }
 import ./report { Ending, Question, Style }
 
 // Converts a distance into an absurd unit, in ever more pedantic fractions.
@@ -11,11 +14,15 @@ import ./report { Ending, Question, Style }
 // DISTANCE and UNIT are expressions, made of numbers, units, + - * /, parentheses,
 // pi, sqrt(x) and diagonal(x, y, ...). The unit is giraffes unless you give one, as in
 // giraffes "2 * (12 km + 300 ft)" "bathtub diagonals"
+//
+// MARGIN is an expression too, such as "5 mm", or a share of the distance, such as 1%.
+// With one, the terms go on until a fraction is close enough, or up to --terms.
 data Options {
   distance: Text?,
   unit: Text = "giraffes",
   terms: TermCount?,   // stop after N terms (default: 12, or all if the inputs are rational)
-  effort: u32 = 1000,  // give up on a term after N reads for each endless input
+  within: Text?,       // end with the simplest fraction that's within MARGIN
+  effort: u32 = 1000,  // give up on a term or a judgment after N reads for each endless input
   plain: Bool,         // print bare terms and fractions, for other programs to read
   units: Bool,         // list the units
 } where units == (distance is none), "give either a DISTANCE, such as \"12 km\", or --units"
@@ -23,7 +30,11 @@ data Options {
 type TermCount = Int where it >= 1, "has to be at least 1"
 
 Options is cli.Cli {
-  distance as "DISTANCE", unit as "UNIT", terms as "-n --terms", effort as "-e --effort"
+  distance as "DISTANCE",
+  unit as "UNIT",
+  terms as "-n --terms",
+  within as "-w --within MARGIN",
+  effort as "-e --effort"
 }
 
 const default_endless_terms = 12
@@ -40,14 +51,14 @@ type BadQuestion { message: Text }
 
 fn single_spaced(text: Str) -> Text { text.words().list().join(" ") }
 
-fn read_quantity(line: Str) -> Quantity {
-  expression.parse(line) catch e {
+fn read_line<T: Owned>(line: Str, parse: fn(Str) -> T fails scan.ParseError) -> T {
+  parse(line) catch e {
     fail BadQuestion { message: "{e.message}\n  {line}\n  {"^".pad_start(e.column)}" }
   }
 }
 
-// Prints each term as soon as it's certain.
-fn unfold(edit expansion: Expansion, options: Options, style: Style) -> Ending {
+// Prints each term as soon as it's certain. There's a judge if there's a margin.
+fn unfold(edit expansion: Expansion, edit judge: Judge?, options: Options, style: Style) -> Ending {
   claim identical(expansion.question, old expansion.question)
   claim if succeeds { result.is_true_of(expansion) }
   claim if fails Mistake(_) { expansion.divides_by_zero() }
@@ -56,20 +67,48 @@ fn unfold(edit expansion: Expansion, options: Options, style: Style) -> Ending {
       == expansion.convergents.term_count - old expansion.convergents.term_count
   }
 
-  limit: Int? = options.terms else if expansion.is_finite() { none } else { default_endless_terms }
+  ends_by_itself = expansion.is_finite() or judge is not none
+  limit: Int? = options.terms else if ends_by_itself { none } else { default_endless_terms }
   while not expansion.is_exact() {
     if expansion.convergents.term_count == limit { return :enough_terms }
     term = expansion.next_term(options.effort) catch stop {
       match stop {
-        :out_of_effort => return :unsettled(expansion.interval())
+        :out_of_effort => {
+          if edit judge is some(asked) and ending_without_term(edit asked) is some(ending) {
+            return ending
+          }
+
+          return :unsettled(expansion.interval())
+        }
         :division_by_zero => fail Mistake.division_by_zero
       }
     }
 
     io.write_stdout(style.term_line(term, expansion))
+    if edit judge is some(asked) {
+      if ending_after(expansion.convergents.latest, edit asked) is some(ending) { return ending }
+    }
   }
 
   :exact
+}
+
+// Returns none if this term's fraction is too far off.
+fn ending_after(fraction: Fraction, edit judge: Judge) -> Ending? {
+  {
+    if not judge.is_close_enough(fraction) { return none }
+    Ending.verdict(judge.verdict())
+  } catch doubt {
+    Ending.undecided(doubt, judge.answer.interval)
+  }
+}
+
+// Returns none if the term that ran out of effort is to blame for there being no verdict.
+fn ending_without_term(edit judge: Judge) -> Ending? {
+  Ending.verdict(judge.verdict()) catch doubt {
+    if doubt is not :margin { return none }
+    Ending.undecided(doubt, judge.answer.interval)
+  }
 }
 
 fn run(options: Options) -> Exit {
@@ -78,14 +117,26 @@ fn run(options: Options) -> Exit {
     return :answered
   }
 
-  question = Question { distance: single_spaced(distance), unit: single_spaced(options.unit) }
-  var expansion = read_quantity(question.distance).measured_in(read_quantity(question.unit))
+  question = Question {
+    distance: single_spaced(distance),
+    unit: single_spaced(options.unit),
+    margin: single_spaced(options.within else ""),
+  }
+
+  amount = read_line(question.distance, expression.parse)
+  unit = read_line(question.unit, expression.parse)
+  var expansion = amount.measured_in(unit), judge: Judge? = none
+  if options.within is not none {
+    margin = read_line(question.margin, expression.parse_margin)
+    judge = Judge(expansion, unit, margin, options.effort)
+  }
+
   style: Style = if options.plain { :plain } else { :pedantic(question) }
 
   io.write_stdout(style.opening())
-  ending = unfold(edit expansion, options, style)
+  ending = unfold(edit expansion, edit judge, options, style)
   io.write_stdout(style.closing(ending, expansion))
-  if ending is :unsettled(_) { :unsettled } else { :answered }
+  if ending is :unsettled(_) | :undecided(_, _) { :unsettled } else { :answered }
 }
 
 fn complain(exit: Exit, message: Str) -> Exit {

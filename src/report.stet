@@ -5,15 +5,21 @@ import ./convergents { Convergents }
 import ./expansion { Expansion, Interval }
 import ./fraction { Fraction }
 import ./integer { Integer }
+import ./judge { Doubt }
 import ./ratio { Ratio, ratio }
 import ./units { Unit }
 
 pub type Style = plain | pedantic(Question)
 
-// The two expressions, as the user wrote them.
-pub data Question { distance: Text, unit: Text }
+// The expressions, as the user wrote them. The margin is empty if there's none.
+pub data Question { distance: Text, unit: Text, margin: Text = "" }
 
-pub type Ending = exact | enough_terms | unsettled(Interval?)
+pub type Ending =
+  | exact
+  | enough_terms
+  | unsettled(Interval?)  // The effort ran out on a term.
+  | verdict(Fraction)
+  | undecided(Doubt, Interval?)  // The effort ran out on judging.
 
 pub spec fn Ending.is_true_of(self, answer: Expansion) -> Bool {
   match self {
@@ -22,6 +28,7 @@ pub spec fn Ending.is_true_of(self, answer: Expansion) -> Bool {
     :unsettled(bounds) => not answer.is_exact()
       and not answer.is_finite()
       and if bounds is some(found) { answer.is_within(found) }
+    :verdict(_) | :undecided(_, _) => true
   }
 }
 
@@ -51,13 +58,14 @@ pub fn Style.closing(self, ending: Ending, so_far: Expansion) -> Text {
     match ending {
       :exact => result == "exact\n"
       :enough_terms => result == "more\n"
-      :unsettled(some(bounds)) => result
+      :verdict(simplest) => result == "within ".bytes + simplest.value().written() + "\n"
+      :unsettled(some(bounds)) | :undecided(_, some(bounds)) => result
         == "between ".bytes
           + bounds.low.value().written()
           + " "
           + bounds.high.value().written()
           + "\n"
-      :unsettled(none) => result == "unbounded\n"
+      :unsettled(none) | :undecided(_, none) => result == "unbounded\n"
     }
   }
 
@@ -75,8 +83,10 @@ fn plain_closing(ending: Ending) -> Text {
   match ending {
     :exact => "exact\n"
     :enough_terms => "more\n"
-    :unsettled(some(interval)) => "between {interval.low} {interval.high}\n"
-    :unsettled(none) => "unbounded\n"
+    :verdict(simplest) => "within {simplest}\n"
+    :unsettled(some(interval)) | :undecided(_, some(interval)) =>
+      "between {interval.low} {interval.high}\n"
+    :unsettled(none) | :undecided(_, none) => "unbounded\n"
   }
 }
 
@@ -117,20 +127,36 @@ fn pedantic_line(term: Integer, so_far: Expansion) -> Text {
 }
 
 fn Question.closing(self, ending: Ending, found: Convergents) -> List<Text> {
-  gave_up = "Term {found.term_count + 1} refuses to settle, and I have run out of --effort."
   match ending {
     :exact => ["It is exactly {@amount(found.latest)}. I have, regrettably, nothing to add."]
     :enough_terms => ["Call it {@amount(found.latest)}, if you must. I could go on (--terms)."]
-    :unsettled(some(interval)) => [gave_up, @describe(interval)]
-    :unsettled(none) => [
-      gave_up,
-      "I can prove no bounds. Either you are dividing by zero, or I need more.",
+    :verdict(simplest) => [
+      "Call it {@amount(simplest)}. That's within {@margin}, and nothing simpler is.",
     ]
+    :unsettled(interval) => @give_up("Term {found.term_count + 1}", interval)
+    :undecided(:margin, interval) => @give_up("Whether the margin is more than zero", interval)
+    :undecided(:fraction, interval) =>
+      @give_up("Whether the last fraction is within {@margin}", interval)
+    :undecided(:verdict, interval) => @give_up("The simplest fraction within {@margin}", interval)
   }
+}
+
+fn Question.give_up(self, culprit: Str, interval: Interval?) -> List<Text> {
+  proved = if interval is some(known) {
+    @describe(known)
+  } else {
+    "I can prove no bounds. Either you are dividing by zero, or I need more."
+  }
+
+  ["{culprit} refuses to settle, and I have run out of --effort.", proved]
 }
 
 // An interval around a suspect can have ends with hundreds of digits, so it's rounded outward.
 fn Question.describe(self, interval: Interval) -> Text {
+  if interval.low == interval.high {
+    return "I can prove that it's exactly {@amount(interval.low)}."
+  }
+
   suspect = interval.suspect
     else return "I can prove that it's between {mixed(interval.low)} and {@amount(interval.high)}."
 
