@@ -41,6 +41,7 @@
   definition. An expression's length has no limit.
 - A percentage is one unsigned decimal number, and may have spaces before its `%`. So `1/2%` is
   refused.
+- Whatever follows `--within` is the margin, even if it starts with a dash.
 - A margin that can't be told from zero isn't refused. The first term is printed, and then the
   command gives up.
 - Effort starts again for the margin's sign, for each fraction that's judged and for the verdict.

@@ -51,3 +51,25 @@ test "a margin has to be positive, and of the distance's kind" {
   expect judge_of("1 m", "m", each("1", "m * m")) fails :margin_of_wrong_kind(1)
   expect judge_of("1 m", "m", "1 m / 0") fails :division_by_zero
 }
+
+// The distance and the margin are whole numbers of 60ths of the unit.
+fn verdict_by_search(distance: Int, margin: Int) -> Text {
+  var denominator = 1
+  loop {
+    scaled = distance * denominator
+    nearest = (scaled + 29).floor_div(60)
+    if (scaled - nearest * 60).abs() <= margin * denominator { return "{nearest}/{denominator}" }
+    denominator += 1
+  }
+}
+
+// Sixtieths put many fractions exactly on a limit.
+test "the verdict is what trying every denominator finds" {
+  margin = each(1, 2, 3, 5, 12, 29, 30, 31, 200)
+  for distance in -70..=70 {
+    expect verdict_on("{distance}", "60", "{margin}", effort: 0)
+      == verdict_by_search(distance, margin)
+    expect verdict_on("{distance}", "-60", "{margin}", effort: 0)
+      == verdict_by_search(-distance, margin)
+  }
+}

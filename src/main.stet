@@ -20,11 +20,11 @@ import ./report { Ending, Question, Style }
 data Options {
   distance: Text?,
   unit: Text = "giraffes",
-  terms: TermCount?,   // stop after N terms (default: 12, or all if the inputs are rational)
-  within: Text?,       // end with the simplest fraction that's within MARGIN
-  effort: u32 = 1000,  // give up on a term or a judgment after N reads for each endless input
-  plain: Bool,         // print bare terms and fractions, for other programs to read
-  units: Bool,         // list the units
+  terms: TermCount?,     // stop after N terms (default: 12, or all if the inputs are rational)
+  within: cli.AnyText?,  // end with the simplest fraction that's within MARGIN
+  effort: u32 = 1000,    // give up on a term or a judgment after N reads for each endless input
+  plain: Bool,           // print bare terms and fractions, for other programs to read
+  units: Bool,           // list the units
 } where units == (distance is none), "give either a DISTANCE, such as \"12 km\", or --units"
 
 type TermCount = Int where it >= 1, "has to be at least 1"
@@ -120,7 +120,7 @@ fn run(options: Options) -> Exit {
   question = Question {
     distance: single_spaced(distance),
     unit: single_spaced(options.unit),
-    margin: single_spaced(options.within else ""),
+    margin: single_spaced(options.within?.text() else ""),
   }
 
   amount = read_line(question.distance, expression.parse)

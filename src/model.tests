@@ -162,3 +162,50 @@ pub fn read_fraction(text: Str) -> Exact {
   expect bottom.sign() > 0
   Exact { top, bottom }
 }
+
+pub fn Number.size(self) -> Number {
+  if @high.top.negative { @negated() } else { self }
+}
+
+// Returns none if the fraction can't be told from the limit.
+fn Number.is_near(self, fraction: Exact, reach: Number) -> Bool? {
+  (least, most) = (@plus(reach.negated()), @plus(reach))
+  if fraction.compare(least.low) < 0 or fraction.compare(most.high) > 0 { return false }
+  if fraction.compare(least.high) >= 0 and fraction.compare(most.low) <= 0 { true } else { none }
+}
+
+fn simplest(low: Exact, high: Exact) -> Exact {
+  ceiling = whole(floor_of(low.top.neg(), low.bottom).neg())
+  if ceiling.compare(high) <= 0 { return ceiling }
+  (floor, down) = (whole(low.floor()), whole(low.floor().neg()))
+  floor.plus(simplest(high.plus(down).inverse(), low.plus(down).inverse()).inverse())
+}
+
+// Returns none if it hangs on a limit or a tie.
+pub fn Number.verdict_line(self, reach: Number) -> Text? {
+  range = Number { low: @plus(reach.negated()).low, high: @plus(reach).high }
+  var found = simplest(range.low, range.high)
+  if found == whole(found.top) {
+    from_above = decimal(5, 1).plus(@negated())
+    if from_above.low.floor() != from_above.high.floor() { return none }
+    found = whole(from_above.low.floor().neg())
+  }
+
+  if @is_near(found, reach) == true { "within {found.top}/{found.bottom}" } else { none }
+}
+
+// What --plain prints if a fraction may be `reach` from this answer. It has no last line if
+// something can't be settled.
+pub fn Number.lines_within(self, reach: Number, max_terms: Size) -> List<Text> {
+  var lines = List<Text>()
+  for line in @plain_lines(max_terms) {
+    if line == "exact" { break }
+    lines.push(line)
+    (_, some(fraction)) = line.cut(' ') else return lines
+    is_near = @is_near(read_fraction(fraction), reach) else return lines
+    if is_near { break }
+  }
+
+  if @verdict_line(reach) is some(ending) { lines.push(ending) }
+  lines
+}

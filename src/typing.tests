@@ -32,7 +32,7 @@ fn Typed.as_operand(self, least: Rank) -> Text {
   if Int(@rank) < Int(least) { "({@text})" } else { @text }
 }
 
-fn Numeral.typed(self) -> Typed {
+pub fn Numeral.typed(self) -> Typed {
   scale = 10.pow(@places)
   decimals = if @places == 0 { "" } else { ".{(@digits % scale).zero_pad(@places)}" }
   factor("{@digits / scale}{decimals}", model.decimal(@digits, @places))
