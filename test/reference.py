@@ -58,6 +58,22 @@ def check_unsettled(distance, unit, value):
     assert value - margin < Fraction(low) < value < Fraction(high) < value + margin
 
 
+def check_verdict(distance, unit, margin, value, reach):
+    *terms, ending = run("--plain", "--within", margin, "--", distance, unit)
+    assert terms == list(expected_lines(value))[:len(terms)], margin[:80]
+    assert all(abs(Fraction(line.split()[1]) - value) > reach for line in terms[-2:-1])
+    assert abs(Fraction(terms[-1].split()[1]) - value) <= reach
+
+    verdict = Fraction(ending.split()[1])
+    p, q = verdict.numerator, verdict.denominator
+    assert ending == f"within {p}/{q}" and abs(verdict - value) <= reach
+
+    # Of the fractions with a smaller denominator, these are the nearest to it on each side.
+    below = pow(p, -1, q)
+    assert Fraction((p * below - 1) // q, below) < value - reach
+    assert Fraction((p * (q - below) + 1) // q, q - below) > value + reach
+
+
 bathtub = sqrt(170**2 + 70**2) / 100
 pizza = (16 * arccot(5) - 4 * arccot(239)) * Fraction("0.3048")
 
@@ -83,3 +99,22 @@ check_unsettled("12 km * pi / pi", "giraffes", Fraction(24000, 11))
 
 # It gives up in good time when only two of a question's many endless inputs are being read.
 assert run("--plain", "1/(pi - pi)" + " + pi" * 1000, "1", exit_code=3) == ["unbounded"]
+
+# Margins with 2,000 zeros after the point, at the default effort.
+tiny = "0." + "0" * 2000 + "1"
+crusts, speck = 12000 / pizza, Fraction(tiny)
+check_verdict("12 km", "pizza crusts", f"{tiny} m", crusts, speck / pizza)
+check_verdict("12 km", "-pizza crust", f"{tiny}%", -crusts, crusts * speck / 100)
+check_verdict("-12 km", "pizza crusts", f"{tiny} bathtub diagonals",
+              -crusts, speck * bathtub / pizza)
+check_verdict(f"{7**1500}", f"{3**2500}", tiny, Fraction(7**1500, 3**2500), speck / 3**2500)
+check_verdict(f"{7**1500} / {3**2500}", "1", tiny, Fraction(7**1500, 3**2500), speck)
+
+# The verdict is part of the way through a term with 2,000 digits, and then one with 600.
+check_verdict(f"1 + 3 * {tiny}", "1", tiny, 1 + 3 * speck, speck)
+check_verdict(f"sqrt({10**1200 + 1})", "1", f"1 / {10**601}",
+              sqrt(10**1200 + 1), Fraction(1, 10**601))
+
+# It gives up in good time on a margin that won't settle, however many endless inputs it has.
+assert run("--plain", "-w", "1/(pi - pi)" + " + pi" * 1000, "2", "1", exit_code=3) == [
+    "2 2/1", "between 2/1 2/1"]
