@@ -30,6 +30,12 @@ pub spec fn Convergents.answer(self, rest: Ratio) -> Ratio {
   )
 }
 
+// The part of x that comes after these terms.
+pub spec fn Convergents.rest_of(self, x: Ratio) -> Ratio {
+  (top, bottom) = (determinant(x, @previous.value()), determinant(@latest.value(), x))
+  if @term_count % 2 == 0 { ratio(top, bottom) } else { ratio(-top, -bottom) }
+}
+
 pub fn Convergents.new() -> Convergents {
   claim every rest: Ratio { result.answer(rest) == rest }
 
@@ -42,6 +48,10 @@ pub fn Convergents.push(edit self, term: Integer) {
   // What used to follow is now `term + 1 / rest`.
   claim every rest: Ratio {
     @answer(rest) == (old self).answer(ratio(term.value() * rest.top + rest.bottom, rest.top))
+  }
+
+  claim every x: Ratio {
+    @rest_of(x) == (old self).rest_of(x).after_term(term.value())
   }
 
   claim @previous == old @latest, @term_count == old @term_count + 1

@@ -43,6 +43,9 @@ pub spec fn Ratio.has_floor(self, whole: Int) -> Bool {
   @bottom > 0 and whole * @bottom <= @top < (whole + 1) * @bottom
 }
 
+// The rest, if the number is `term + 1 / rest`.
+pub spec fn Ratio.after_term(self, term: Int) -> Ratio { ratio(@bottom, @top - term * @bottom) }
+
 // What's left after this many steps of Euclid's algorithm. Its floor is the next term of the
 // number's continued fraction.
 pub spec fn Ratio.after_terms(self, count: Int) -> Ratio {
