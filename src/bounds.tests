@@ -30,6 +30,6 @@ test "a comparison is made only if it's certain, and the limit itself counts" {
 }
 
 test "an exact number is the narrowest" {
-  expect between(1, 2).is_wider_than(Bounds.exactly(halves(9)))
+  expect between(1, 2).is_wider_than(between(9, 9))
   expect not between(7, 8).is_wider_than(between(1, 3))
 }

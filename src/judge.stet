@@ -1,11 +1,15 @@
 // Decides which fractions are within the margin, and which of those is the simplest. It reads its
 // own copy of the answer, so it can look ahead without changing the terms that are printed.
+part proofs/judge
+
 import ./bounds { Bounds }
 import ./estimate { Estimate }
 import ./expansion { Expansion }
 import ./fraction { Fraction }
 import ./integer { Integer, one }
+import ./natural
 import ./quantity { Margin, Mistake, Quantity }
+import ./ratio { Ratio, minus_keeps_order, order_is_transitive, ratio }
 import ./simplest { simplest_between }
 
 pub type Judge { pub readonly answer: Estimate, reach: Reach, effort: u32 }
@@ -19,6 +23,30 @@ type Reach =
 
 // What wouldn't settle.
 pub type Doubt = margin | fraction | verdict
+
+// An answer, and how far a fraction may be from it.
+pub spec data Target { answer: Ratio, reach: Ratio }
+
+pub spec fn Target.is_met_by(self, fraction: Ratio) -> Bool {
+  fraction.bottom > 0 and @answer.distance_to(fraction).is_at_most(@reach)
+}
+
+pub spec fn Target.has_verdict(self, verdict: Ratio) -> Bool {
+  @is_met_by(verdict)
+    and every other: Ratio {
+      if @is_met_by(other) { verdict.bottom <= other.bottom }
+    }
+    and if verdict.bottom == 1 { rounds_to(@answer, verdict.top) }
+}
+
+// A half rounds down.
+spec fn rounds_to(x: Ratio, whole: Int) -> Bool {
+  ratio(2 * whole - 1, 2).is_below(x) and x.is_at_most(ratio(2 * whole + 1, 2))
+}
+
+spec fn Target.is_in(self, answer: Bounds, reach: Bounds) -> Bool {
+  answer.hold(@answer) and reach.hold(@reach)
+}
 
 // `answer` is the distance measured in `unit`. Refuses a margin that's of the wrong kind, or that's
 // known not to be positive.
@@ -70,18 +98,34 @@ pub fn Judge.verdict(edit self) -> Fraction {
 }
 
 fn certain_closeness(fraction: Fraction, answer: Bounds, reach: Bounds) -> Bool? {
+  require fraction.denominator.is_positive()
+  claim every target: Target {
+    if result is some(known) and target.is_in(answer, reach) {
+      known == target.is_met_by(fraction.value())
+    }
+  } by {
+    prove target.answer.minus(fraction.value()).size()
+      == target.answer.distance_to(fraction.value())
+  }
+
   answer.minus(fraction).size().is_at_most(reach)
 }
 
 // Takes the simplest fraction that may be close enough, and returns it if it's sure to be.
 fn certain_verdict(answer: Bounds, reach: Bounds) -> Fraction? {
-  var simplest = simplest_between(
-    answer.low.combine(:subtract, reach.high),
-    answer.high.combine(:add, reach.high),
-  )
+  claim every target: Target {
+    if result is some(found) and target.is_in(answer, reach) { target.has_verdict(found.value()) }
+  }
+
+  low = answer.low.combine(:subtract, reach.high)
+  high = answer.high.combine(:add, reach.high)
+  proof range_has_all_that_meet(answer, reach, low.value(), high.value())
+  var simplest = simplest_between(low, high)
+  proof natural.equal_values_are_equal(simplest.denominator.magnitude, one.magnitude)
   if simplest.denominator == one {
     nearest = nearest_whole(answer.low)
     if nearest.is_below(nearest_whole(answer.high)) { return none }
+    proof ends_fix_rounding(answer, nearest.value())
     simplest = Fraction.whole(nearest)
   }
 
@@ -89,7 +133,12 @@ fn certain_verdict(answer: Bounds, reach: Bounds) -> Fraction? {
 }
 
 // Takes the lower of two that tie.
-fn nearest_whole(value: Fraction) -> Integer { value.negated().round().negated() }
+fn nearest_whole(value: Fraction) -> Integer {
+  require value.denominator.is_positive()
+  claim rounds_to(value.value(), result.value())
+
+  value.negated().round().negated()
+}
 
 // Reads on until the bounds on the answer and on the reach are narrow enough for `decision`.
 fn Judge.decide<T: Owned>(edit self, doubt: Doubt, decision: fn(Bounds, Bounds) -> T?) -> T {

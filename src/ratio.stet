@@ -19,7 +19,7 @@ pub spec fn Ratio.upright(self) -> Ratio {
   if @bottom < 0 or (@bottom == 0 and @top < 0) { ratio(-@top, -@bottom) } else { self }
 }
 
-// The comparisons and `distance_to` are for positive denominators.
+// The comparisons, `distance_to` and `size` are for positive denominators.
 pub spec fn Ratio.is_below(self, other: Ratio) -> Bool { @top * other.bottom < other.top * @bottom }
 
 pub spec fn Ratio.is_at_most(self, other: Ratio) -> Bool { not other.is_below(self) }
@@ -28,6 +28,20 @@ pub spec fn Ratio.distance_to(self, other: Ratio) -> Ratio {
   gap = @top * other.bottom - other.top * @bottom
   ratio(max(gap, -gap), @bottom * other.bottom)
 }
+
+pub spec fn Ratio.minus(self, other: Ratio) -> Ratio {
+  ratio(@top * other.bottom - other.top * @bottom, @bottom * other.bottom)
+}
+
+pub spec fn Ratio.times(self, other: Ratio) -> Ratio {
+  ratio(@top * other.top, @bottom * other.bottom)
+}
+
+pub spec fn Ratio.over(self, other: Ratio) -> Ratio {
+  ratio(@top * other.bottom, @bottom * other.top)
+}
+
+pub spec fn Ratio.size(self) -> Ratio { ratio(max(@top, -@top), @bottom) }
 
 // Whether it's from 1 to infinity (1/0), as the rest of a stream is.
 pub spec fn Ratio.is_rest(self) -> Bool { @top >= @bottom >= 0 and @top > 0 }

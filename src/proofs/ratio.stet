@@ -1,4 +1,4 @@
-// A common factor changes nothing that the claims care about.
+// A common factor changes nothing that the claims care about, and arithmetic keeps ratios in order.
 part of ratio
 
 pub proof fn scaling_keeps_same(x: Ratio, factor: Int) {
@@ -56,5 +56,33 @@ pub proof fn weighing_keeps_same(x: Ratio, y: Ratio, for_top: Ratio, for_bottom:
     y.weigh(for_top, for_bottom),
     y.factor(),
     x.factor(),
+  )
+}
+
+pub proof fn order_is_transitive(x: Ratio, y: Ratio, z: Ratio) {
+  require x.bottom > 0, y.bottom > 0, z.bottom > 0
+  claim if x.is_at_most(y) and y.is_at_most(z) { x.is_at_most(z) }
+}
+
+pub proof fn minus_keeps_order(x: Ratio, y: Ratio, amount: Ratio) {
+  require x.is_at_most(y)
+  claim x.minus(amount).is_at_most(y.minus(amount))
+}
+
+pub proof fn times_keeps_order(x: Ratio, y: Ratio, factor: Ratio) {
+  require x.is_at_most(y), factor.top >= 0, factor.bottom > 0
+  claim x.times(factor).is_at_most(y.times(factor))
+}
+
+pub proof fn over_keeps_order(x: Ratio, y: Ratio, large: Ratio, small: Ratio) {
+  require x.is_at_most(y), small.is_at_most(large)
+  require x.top > 0, y.bottom > 0, small.top > 0, large.bottom > 0
+  claim x.over(large).is_at_most(y.over(small))
+
+  product_grows(
+    x.top * y.bottom,
+    small.top * large.bottom,
+    y.top * x.bottom,
+    large.top * small.bottom,
   )
 }
