@@ -1,6 +1,7 @@
 // What's known so far of a number, which is read further only when a decision needs more.
 import ./bounds { Bounds }
 import ./expansion { Expansion, Interval }
+import ./guess { Guess }
 
 // It's read in rounds, so that an easy decision doesn't spend the whole effort on a number that's
 // stuck. `allowance` is how many terms the current decision's latest round could find.
@@ -10,6 +11,7 @@ pub type Estimate {
   pub readonly divides_by_zero: Bool = false,
   allowance: Size = 0,
 }
+  claim if @interval is some(known) { @expansion.is_within(known) }
 
 const first_allowance = 16
 const allowance_growth = 4
@@ -17,6 +19,10 @@ const allowance_growth = 4
 pub fn Estimate.new(take expansion: Expansion) -> Estimate { Estimate { expansion } }
 
 pub fn Estimate.bounds(self) -> Bounds? {
+  claim every guess: Guess {
+    if result is some(known) and @expansion.admits(guess) { known.hold(@expansion.answer(guess)) }
+  }
+
   @interval.map(known => Bounds { low: known.low, high: known.high })
 }
 
@@ -31,6 +37,8 @@ pub fn Estimate.can_narrow(self, effort: u32) -> Bool {
 
 // Reads one more round, if there's one left.
 pub fn Estimate.narrow(edit self, effort: u32) {
+  claim identical(@expansion.question, old @expansion.question)
+
   if not @can_narrow(effort) { return }
 
   @allowance = max(@allowance * allowance_growth, first_allowance)

@@ -74,9 +74,16 @@ pub fn Expansion.new(take dividend: Stream, take divisor: Stream) -> Expansion {
   Expansion { question: proof_only(quotient), quotient, convergents: Convergents() }
 }
 
+pub spec fn value_alone(amount: Stream, guess: Guess) -> Ratio {
+  if amount is :operation(_) { return amount.value(guess).upright() }
+  arithmetic(amount.value(guess.left()), :divide, ratio(1, 1)).upright()
+}
+
 // The expansion of one amount. Dividing an operation by 1 would hide all that it knows until it had
 // settled a term, which for `pi / 10^2000` takes 2,000 digits of pi.
 pub fn Expansion.of(take amount: Stream) -> Expansion {
+  claim every guess: Guess { result.answer(guess) == value_alone(old amount, guess) }
+
   :operation(quotient) =
     amount else return Expansion(amount, :source(:rational(Fraction.whole(one))))
   Expansion { question: proof_only(quotient), quotient, convergents: Convergents() }
@@ -132,6 +139,8 @@ pub fn Expansion.next_term(edit self, effort: u32) -> Integer {
 
 // Finds up to `count` more terms, which have one effort between them.
 pub fn Expansion.read_ahead(edit self, count: Size, effort: u32) {
+  claim identical(@question, old @question)
+
   var efforts = @fresh_efforts(effort)
   for _ in 0..count {
     if @is_exact() { return }
@@ -172,10 +181,12 @@ pub fn Expansion.interval(self) -> Interval? {
 // What the terms alone say of the answer.
 pub fn Expansion.bracket(self) -> Interval {
   require @convergents.term_count > 0
+  claim @is_within(result)
 
   near = @convergents.latest
   far = if @is_exact() { near } else { @convergents.followed_by(Fraction.whole(one)) }
   (low, high) = if @convergents.is_too_low() { (near, far) } else { (far, near) }
+  proof terms_bound_answer(self, near.value(), far.value())
   Interval { low, high, suspect: none }
 }
 

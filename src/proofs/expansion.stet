@@ -127,3 +127,37 @@ proof fn same_keeps_range(x: Ratio, y: Ratio, low: Ratio, high: Ratio) {
   require x.is_between(low, high), y.is_same(x), y.bottom >= 0
   claim y.is_between(low, high)
 }
+
+proof fn terms_bound_answer(expansion: Expansion, near: Ratio, far: Ratio) {
+  spec found = expansion.convergents
+
+  require found.term_count > 0, near == found.latest.value()
+  require far == if expansion.quotient.has_ended() { near } else { found.answer(ratio(1, 1)) }
+
+  claim far.bottom > 0
+  claim every guess: Guess {
+    if expansion.admits(guess) { is_bracketed(expansion.answer(guess), found, far) }
+  } by {
+    rest = expansion.answer(guess).after_terms(found.term_count)
+    rest_is_bracketed(found, rest, expansion.quotient.has_ended())
+  }
+}
+
+spec fn is_bracketed(x: Ratio, found: Convergents, far: Ratio) -> Bool {
+  near = found.latest.value()
+  if found.is_too_low() { x.is_between(near, far) } else { x.is_between(far, near) }
+}
+
+proof fn rest_is_bracketed(found: Convergents, rest: Ratio, has_ended: Bool) {
+  spec far = found.answer(ratio(1, if has_ended { 0 } else { 1 }))
+
+  require found.term_count > 0, rest == rest.upright(), rest.is_tail(has_ended)
+
+  claim is_bracketed(found.answer(rest), found, far)
+
+  if not has_ended {
+    fractions_close_in(found, rest)
+    prove found.answer(rest).minus(far).top
+      == found.latest.value().minus(found.previous.value()).top * (rest.top - rest.bottom)
+  }
+}
