@@ -4,8 +4,9 @@ part proofs/judge
 
 import ./bounds { Bounds }
 import ./estimate { Estimate }
-import ./expansion { Expansion }
+import ./expansion { Expansion, value_alone }
 import ./fraction { Fraction }
+import ./guess { Guess }
 import ./integer { Integer, one }
 import ./natural
 import ./quantity { Margin, Mistake, Quantity }
@@ -48,6 +49,78 @@ spec fn Target.is_in(self, answer: Bounds, reach: Bounds) -> Bool {
   answer.hold(@answer) and reach.hold(@reach)
 }
 
+// A guess has the answer's stand-ins on its left, and the reach's on its right.
+pub spec fn Judge.admits(self, guess: Guess) -> Bool {
+  @answer.expansion.admits(guess.left()) and @reach.admits(guess.right())
+}
+
+// There's none if the margin can't be told from zero.
+pub spec fn Judge.target(self, guess: Guess) -> Target? {
+  answer = @answer.expansion.answer(guess.left())
+  Target { answer, reach: try @reach.value(answer, guess.right()) }
+}
+
+pub spec fn Judge.is_asked_as(self, before: Judge) -> Bool {
+  identical(@answer.expansion.question, before.answer.expansion.question)
+    and every guess: Guess { @target(guess) == before.target(guess) }
+}
+
+pub spec fn Judge.finds(self, fraction: Fraction, is_close: Bool) -> Bool {
+  every guess: Guess {
+    if @admits(guess) { @target(guess)?.is_met_by(fraction.value()) == is_close }
+  }
+}
+
+pub spec fn Judge.has_verdict(self, verdict: Fraction) -> Bool {
+  every guess: Guess {
+    if @admits(guess) { @target(guess)?.has_verdict(verdict.value()) == true }
+  }
+}
+
+// So a claim about every guess that's admitted is never empty.
+pub proof fn Judge.admits_some_guess(self) {
+  claim any guess: Guess { @admits(guess) }
+
+  @answer.expansion.admits_some_guess()
+  if @reach is :quotient(amount, unit) {
+    amount.expansion.admits_some_guess()
+    unit.expansion.admits_some_guess()
+    prove every x: Guess, y: Guess, z: Guess {
+      if @answer.expansion.admits(x) and amount.expansion.admits(y) and unit.expansion.admits(z) {
+        @admits(Guess.pair(x, Guess.pair(y, z)))
+      }
+    }
+  } else {
+    prove every x: Guess {
+      if @answer.expansion.admits(x) { @admits(Guess.pair(x, x)) }
+    }
+  }
+}
+
+spec fn Reach.admits(self, guess: Guess) -> Bool {
+  if self is :quotient(amount, unit) {
+    amount.expansion.admits(guess.left()) and unit.expansion.admits(guess.right())
+  }
+}
+
+spec fn Reach.value(self, answer: Ratio, guess: Guess) -> Ratio? {
+  match self {
+    :share(share) => answer.size().times(share.value())
+    :quotient(amount, unit) =>
+      amount.expansion.answer(guess.left()).over(unit.expansion.answer(guess.right()).size())
+    :unsettled => none
+  }
+}
+
+// The margin as a number of units.
+spec fn in_units(margin: Margin, unit: Quantity, answer: Ratio, guess: Guess) -> Ratio {
+  match margin {
+    :share(share) => answer.size().times(share.value())
+    :amount(size) =>
+      value_alone(size.amount, guess.left()).over(value_alone(unit.amount, guess.right()).size())
+  }
+}
+
 // `answer` is the distance measured in `unit`. Refuses a margin that's of the wrong kind, or that's
 // known not to be positive.
 pub fn Judge.new(
@@ -56,6 +129,16 @@ pub fn Judge.new(
   take margin: Margin,
   effort: u32,
 ) -> Judge {
+  claim if succeeds {
+    identical(result.answer.expansion.question, (old answer).question)
+  }
+
+  claim every guess: Guess {
+    if succeeds and result.target(guess) is some(target) {
+      target.reach == in_units(old margin, old unit, target.answer, guess.right())
+    }
+  }
+
   reach: Reach = match take margin {
     :share(share) => {
       if not share.numerator.is_positive() { fail Mistake.margin_not_positive }
@@ -89,11 +172,17 @@ fn check_positive(edit margin: Estimate, effort: u32) -> Bool {
 }
 
 pub fn Judge.is_close_enough(edit self, fraction: Fraction) -> Bool {
+  claim @is_asked_as(old self)
+  claim if succeeds { @finds(fraction, is_close: result) }
+
   @decide(:fraction, (answer, reach) => certain_closeness(fraction, answer, reach))
 }
 
 // The simplest fraction that's close enough.
 pub fn Judge.verdict(edit self) -> Fraction {
+  claim @is_asked_as(old self)
+  claim if succeeds { @has_verdict(result) }
+
   @decide(:verdict, (answer, reach) => certain_verdict(answer, reach))
 }
 
@@ -145,8 +234,16 @@ fn Judge.decide<T: Owned>(edit self, doubt: Doubt, decision: fn(Bounds, Bounds) 
   @answer.renew_effort()
   @reach.renew_effort()
   loop {
+    invariant @is_asked_as(old self)
+
     answer = @answer.bounds()
     reach = @reach.bounds(answer)
+    prove every guess: Guess {
+      if @admits(guess) and answer is some(x) and reach is some(r) {
+        @target(guess) is some(target) and target.is_in(x, r)
+      }
+    }
+
     if answer is some(x) and reach is some(r) and decision(x, r) is some(decided) { return decided }
     if not @narrow(answer, reach) {
       fail if @reach is :unsettled { Doubt.margin } else { doubt }
@@ -156,6 +253,8 @@ fn Judge.decide<T: Owned>(edit self, doubt: Doubt, decision: fn(Bounds, Bounds) 
 
 // Narrows the vaguer of the two, or else the other. Returns false if there's no more to try.
 fn Judge.narrow(edit self, answer: Bounds?, reach: Bounds?) -> Bool {
+  claim @is_asked_as(old self)
+
   (can_narrow_answer, can_narrow_reach) = (@answer.can_narrow(@effort), @reach.can_narrow(@effort))
   narrows_reach = match (answer, reach) {
     (none, _) => false
@@ -168,6 +267,12 @@ fn Judge.narrow(edit self, answer: Bounds?, reach: Bounds?) -> Bool {
 }
 
 fn Reach.bounds(self, answer: Bounds?) -> Bounds? {
+  claim every x: Ratio, guess: Guess {
+    if result is some(known) and answer?.hold(x) == true and @admits(guess) {
+      @value(x, guess) is some(reach) and known.hold(reach)
+    }
+  }
+
   match self {
     :share(share) => (try answer).size().times(share)
     :quotient(amount, unit) => (try amount.bounds()).over((try unit.bounds()).size())

@@ -59,8 +59,14 @@ fn read_line<T: Owned>(line: Str, parse: fn(Str) -> T fails scan.ParseError) -> 
 
 // Prints each term as soon as it's certain. There's a judge if there's a margin.
 fn unfold(edit expansion: Expansion, edit judge: Judge?, options: Options, style: Style) -> Ending {
+  proved require if judge is some(asked) {
+    identical(asked.answer.expansion.question, expansion.question)
+  }
+
   claim identical(expansion.question, old expansion.question)
+  claim if judge is some(asked) { old judge is some(before) and asked.is_asked_as(before) }
   claim if succeeds { result.is_true_of(expansion) }
+  claim if succeeds { result.is_upheld_by(judge) }
   claim if fails Mistake(_) { expansion.divides_by_zero() }
   claim if succeeds {
     Style.term_line.calls.size

@@ -5,7 +5,7 @@ import ./convergents { Convergents }
 import ./expansion { Expansion, Interval }
 import ./fraction { Fraction }
 import ./integer { Integer }
-import ./judge { Doubt }
+import ./judge { Doubt, Judge }
 import ./ratio { Ratio, ratio }
 import ./units { Unit }
 
@@ -28,7 +28,17 @@ pub spec fn Ending.is_true_of(self, answer: Expansion) -> Bool {
     :unsettled(bounds) => not answer.is_exact()
       and not answer.is_finite()
       and if bounds is some(found) { answer.is_within(found) }
-    :verdict(_) | :undecided(_, _) => true
+    :verdict(_) | :undecided(_, _) => true  // See `is_upheld_by`.
+  }
+}
+
+// The judge has read more of the answer than the terms needed, so it answers for its own endings.
+pub spec fn Ending.is_upheld_by(self, judge: Judge?) -> Bool {
+  match self {
+    :verdict(simplest) => judge is some(asked) and asked.has_verdict(simplest)
+    :undecided(_, bounds) => judge is some(asked)
+      and if bounds is some(found) { asked.answer.expansion.is_within(found) }
+    :exact | :enough_terms | :unsettled(_) => true
   }
 }
 
