@@ -548,3 +548,16 @@ test "every small margin with pi or a root gets the model's verdict" with scenar
     }
   })
 }
+
+test "a question that's all rational gets a verdict with no effort" (
+  distance: i32,
+  unit: u32,
+  parts: u32,
+  is_share: Bool,
+) with scenarios {
+  margin = if is_share { "0.{parts}1%" } else { "1 / ({parts} + 1)" }
+  with_tool(() => {
+    result = run_command("--plain -e 0 -w '{margin}' -- {distance} '0.5 - {unit}'")
+    expect result.exit_code == 0 and result.stdout.contains("\nwithin ")
+  })
+}
