@@ -66,7 +66,7 @@ pub fn Bounds.is_positive(self) -> Bool { @low.numerator.is_positive() }
 pub fn Bounds.is_at_most(self, limit: Bounds) -> Bool? {
   claim every x: Ratio, y: Ratio {
     if result is some(known) and @hold(x) and limit.hold(y) { known == x.is_at_most(y) }
-  } by {
+  } by {  // Either way, two of the ends stand between x and y.
     order_is_transitive(@low.value(), x, y)
     order_is_transitive(@low.value(), y, limit.high.value())
     order_is_transitive(x, @high.value(), limit.low.value())

@@ -234,8 +234,6 @@ fn Judge.decide<T: Owned>(edit self, doubt: Doubt, decision: fn(Bounds, Bounds) 
   @answer.renew_effort()
   @reach.renew_effort()
   loop {
-    invariant @is_asked_as(old self)
-
     answer = @answer.bounds()
     reach = @reach.bounds(answer)
     prove every guess: Guess {

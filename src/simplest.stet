@@ -18,7 +18,7 @@ pub fn simplest_between(low: Fraction, high: Fraction) -> Fraction {
 
   var found = Convergents(), low_rest = low, high_rest = high
   loop {
-    invariant span(low_rest, high_rest).is_in_order()
+    // Every fraction in the range begins with the terms that have been found.
     invariant span(low, high).leaves(span(low_rest, high_rest), found)
 
     spec before = found
@@ -30,16 +30,11 @@ pub fn simplest_between(low: Fraction, high: Fraction) -> Fraction {
       found.push(least)
       proof least_term_is_simplest(span(low, high), rests, before, least.value())
       prove found.answer(ratio(1, 0)) == before.answer(ratio(least.value(), 1))
-      prove found.latest.value() == before.answer(ratio(least.value(), 1))
-      prove every x: Ratio {
-        span(low, high).has(x) == x.is_between(low.value(), high.value())
-      }
 
       return found.latest
     }
 
     proof floors_are_in_order(rests, low_term.value(), high_term.value())
-    prove high_term.value() == low_term.value()
     found.push(low_term)
     (low_rest, high_rest) =
       (Fraction(high_rest.denominator, high_left), Fraction(low_rest.denominator, low_left))

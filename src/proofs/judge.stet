@@ -9,7 +9,7 @@ proof fn range_has_all_that_meet(answer: Bounds, reach: Bounds, low: Ratio, high
 
   claim every target: Target, x: Ratio {
     if target.is_in(answer, reach) and target.is_met_by(x) { x.is_between(low, high) }
-  } by {
+  } by {  // x is within the greatest reach of the answer, which is between its own bounds.
     back = ratio(-most.top, most.bottom)
     order_is_transitive(target.answer.distance_to(x), target.reach, most)
     near_is_in_range(target.answer, most, x)
@@ -32,8 +32,5 @@ proof fn ends_fix_rounding(answer: Bounds, whole: Int) {
 
   claim every x: Ratio {
     if answer.hold(x) { rounds_to(x, whole) }
-  } by {
-    order_is_transitive(answer.low.value(), x, ratio(2 * whole - 1, 2))
-    order_is_transitive(x, answer.high.value(), ratio(2 * whole + 1, 2))
   }
 }

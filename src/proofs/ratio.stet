@@ -78,11 +78,4 @@ pub proof fn over_keeps_order(x: Ratio, y: Ratio, large: Ratio, small: Ratio) {
   require x.is_at_most(y), small.is_at_most(large)
   require x.top > 0, y.bottom > 0, small.top > 0, large.bottom > 0
   claim x.over(large).is_at_most(y.over(small))
-
-  product_grows(
-    x.top * y.bottom,
-    small.top * large.bottom,
-    y.top * x.bottom,
-    large.top * small.bottom,
-  )
 }

@@ -76,5 +76,4 @@ proof fn larger_rest_is_no_simpler(found: Convergents, x: Ratio, low: Ratio, lea
 
   prove found.answer(rest) == x
   prove rest.top > (least - 1) * rest.bottom
-  prove if least > 0 { rest.top >= least }
 }
