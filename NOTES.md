@@ -43,7 +43,8 @@
   refused.
 - Whatever follows `--within` is the margin, even if it starts with a dash.
 - A margin that can't be told from zero isn't refused. The first term is printed, and then the
-  command gives up.
+  command gives up. At the default effort, that includes some with a tiny irrational part, such as
+  (pi / 10^2000) / 2.
 - Effort starts again for the margin's sign, for each fraction that's judged and for the verdict.
   Each tries a few reads first, and so may take up to 2 1/3 times `--effort` in all.
 - With irrational inputs, a tie between two whole numbers never settles, as for 2.5 pizza crusts

@@ -17,6 +17,17 @@ Build it with `stet build -o tmp/giraffes`, and put that file on your PATH.
 
     Call it 6527 197/1412 bathtub diagonals, if you must. I could go on (--terms).
 
+To get one fraction to quote, say how close is close enough:
+
+    $ giraffes "12 km" "bathtub diagonals" --within "5 mm"
+    How many bathtub diagonals is 12 km?
+
+      1. [6527]            Roughly speaking, more than 6527
+      2. [7]                           Well, less than 6527 1/7
+      3. [5]                 Well, actually, more than 6527 5/36
+
+    Call it 6527 4/29 bathtub diagonals. That's within 5 mm, and nothing simpler is.
+
 Some questions can't be settled by any finite amount of reading:
 
     $ giraffes "1 bathtub diagonal" "bathtub diagonals"
@@ -34,33 +45,44 @@ expression has decimal numbers, units, `+ - * /`, parentheses, `pi`, `sqrt(x)` a
 | Option | What it does |
 |-|-|
 | `--units` | Lists the units, from beard seconds to pizza crusts. |
-| `-n`, `--terms N` | Stops after N terms. The default is 12, or all of them if the inputs are rational. |
-| `-e`, `--effort N` | Gives up on a term that needs more than N reads of any one root or pi. The default is 1000. |
-| `--plain` | Prints `TERM P/Q` lines, and then `exact`, `more`, `between P/Q P/Q` or `unbounded`. |
+| `-n`, `--terms N` | Stops after N terms. The default is 12, or all of them if the inputs are rational. With a margin there's no default. |
+| `-w`, `--within MARGIN` | Stops at the first term whose fraction is close enough, and ends with the simplest fraction that is. |
+| `-e`, `--effort N` | Gives up on a term, or a judgment about the margin, that needs more than N reads of any one root or pi. The default is 1000. |
+| `--plain` | Prints `TERM P/Q` lines, and then `exact`, `more`, `within P/Q`, `between P/Q P/Q` or `unbounded`. |
 
-It exits with 0 for an answer, 1 for a bad expression, 2 for a bad option, 3 if a term didn't
-settle, 4 if the output couldn't be written, and 141 if its reader went away.
+A margin is a positive expression of the distance's kind, such as `"toast diagonal / 1000"`, or a
+percentage of the distance's size, such as `0.5%`. A fraction is close enough if that many units is
+no further than the margin from the distance. The *verdict* is the one with the smallest
+denominator, and needn't be any term's fraction. Of several whole numbers it's the nearest, or the
+lower of two that tie. It can be certain when a term isn't, as for 2 pizza crusts in pizza crusts.
+
+It exits with 0 for an answer, 1 for a bad expression or margin, 2 for a bad option, 3 if something
+didn't settle, 4 if the output couldn't be written, and 141 if its reader went away.
 
 5,000 terms take from 0.05 s, with one square root, to a few seconds, with two of them and pi.
 Giving up takes about 0.1 s for each pi that uses up its effort. The time goes as the square of a
 number's length, so one with 10,000 digits can hold up the first term for seconds, and one with
-100,000 for many minutes.
+100,000 for many minutes. A margin with 2,000 zeros after the point takes about a second to meet,
+and that time goes as the cube of the number of zeros.
 
 ## How sure is it?
-The proofs begin once the two expressions have been read, as a formula of fractions, square roots
-and pi. They're for numbers of any size, and for calls that return.
+The proofs begin once the expressions have been read, as formulas of fractions, square roots and
+pi. They're for numbers of any size, and for calls that return.
 
 **Proved:**
 - Each term that's printed is that term of the formula's answer, as Euclid's algorithm would find
   it, so none is ever taken back (src/expansion.stet, src/main.stet).
-- The command says `exact` just when its last fraction is the answer.
+- The command says `exact` only if its last fraction is the answer, and `more` only if it isn't.
 - Each fraction is closer to the answer than the one before. Unless it's exact, it's on the other
   side.
 - If the command gives up and reports an interval, the answer is in it. The n that's worked out for
   "give or take 10^-n" covers that whole interval (src/report.stet).
-- A formula that has only fractions never runs out of effort, and its answer is that of ordinary
-  fraction arithmetic. One that divides by zero gets no term, and no other is refused for that while
-  its terms are being found.
+- A verdict is within the margin, and no fraction with a smaller denominator is. If it's a whole
+  number, it's the nearest, or the lower of two that tie. A term's fraction is never misjudged as
+  close enough, or as too far off (src/judge.stet).
+- A formula that has only fractions never runs out of effort on a term, and its answer is that of
+  ordinary fraction arithmetic. One that divides by zero gets no term, and no other is refused for
+  that while its terms are being found.
 - The big integers add, subtract, multiply, divide, compare and take square roots exactly, and are
   read and written digit for digit. No run of digits is refused (src/natural.stet,
   src/integer.stet).
@@ -82,11 +104,14 @@ irrational numbers among them is ordinary mathematics, and isn't checked. Pi is 
 - That the command finishes: it comes to the end of a rational answer, settles the terms that it
   should, gives up on the others within `--effort`, and doesn't crash. No root or pi can spend
   another's effort.
+- That the terms stop at the first that's close enough, that a verdict comes when it should, as it
+  always does if everything is rational, and that a bad margin is refused. Random typed margins are
+  compared with the model, and small ones with a search of every denominator (src/judge.tests).
 - That there's an interval to report once a term has been printed, and that it's narrow.
 - The prose, including its mixed numbers and where it puts each number, the exit codes, and that the
   lines reach the output.
-- Speed. Runs of 3,000 terms, and the longest and deepest questions, are checked against Python's
-  integers under a time limit (test/reference.py).
+- Speed. Runs of 3,000 terms, margins with 2,000 zeros, and the longest and deepest questions, are
+  checked against Python's integers under a time limit (test/reference.py).
 
 **Checked as it runs:** the `require` and `where` lines, such as that a denominator is positive. If
 one failed, the command would stop with a panic.
