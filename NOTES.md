@@ -1,9 +1,10 @@
 # Notes
 
 ## Open questions
-- If a term's fraction can't be told from the limit, should a verdict that's certain still be given?
-  It can happen only to the first term, as for 2.7 pizza crusts within 0.7 of one. The command gives
-  up, since it would be guessing where the terms stop.
+- What should follow the ending if irrational inputs put the answer exactly half way between two
+  decimals, as for 2.5 pizza crusts in pizza crusts with `-n 1 -d 0`? No amount of reading shows
+  which way that rounds. A guess could break rule 11, so in place of the decimal the command reports
+  the interval that it has proved, and exits with 3.
 
 ## Rules that must always hold
 1. A term that I've been shown is never taken back: it's a term of the true answer.
@@ -17,6 +18,8 @@
 9. Whatever the margin, the command never hangs, and an interval that it reports holds the true
    answer.
 10. If my distance, unit and margin are all rational, the command never gives up.
+11. The decimal that I'm shown is the true answer, correctly rounded, down to its last digit.
+12. Asking for decimals never changes a term, a fraction or a verdict that I'm shown.
 
 ## Other rules
 - The distance and the unit have to measure the same kind of thing, and so do the parts of a sum.
@@ -49,3 +52,8 @@
   Each tries a few reads first, and so may take up to 2 1/3 times `--effort` in all.
 - With irrational inputs, a tie between two whole numbers never settles, as for 2.5 pizza crusts
   within 1 m. Nor does a fraction that's exactly on the limit, even if it's 0 and the margin is 100%.
+- If the first term's fraction can't be told from the limit, the command gives up even if the verdict
+  is certain, as for 2.7 pizza crusts within 0.7 of one.
+- A decimal doesn't need more `--effort` for having more places. Effort starts again whenever it
+  finds a term. If a term is stuck, it's also given again each time that it narrows the answer
+  tenfold, and for the last time once the answer is known to within one of the last place.
