@@ -80,4 +80,4 @@ pub fn Bounds.is_at_most(self, limit: Bounds) -> Bool? {
 // This only chooses what to read, so an estimate will do.
 pub fn Bounds.is_wider_than(self, other: Bounds) -> Bool { @log_width() > other.log_width() }
 
-fn Bounds.log_width(self) -> F64 { @high.combine(:subtract, @low).log_size() }
+pub fn Bounds.log_width(self) -> F64 { @high.combine(:subtract, @low).log_size() }

@@ -29,6 +29,9 @@ pub fn Estimate.bounds(self) -> Bounds? {
 // Effort starts again for each decision.
 pub fn Estimate.renew_effort(edit self) { @allowance = 0 }
 
+// Allows one more round that's as long as the latest.
+pub fn Estimate.repeat_round(edit self) { @allowance /= allowance_growth }
+
 // The last round is the one that has the whole effort. A rational number takes none.
 pub fn Estimate.can_narrow(self, effort: u32) -> Bool {
   if @divides_by_zero or @expansion.is_exact() { return false }

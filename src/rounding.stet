@@ -1,4 +1,6 @@
 // The answer as a decimal.
+import ./bounds { Bounds }
+import ./estimate { Estimate }
 import ./fraction { Fraction }
 import ./integer { Integer, power_of_ten }
 
@@ -20,6 +22,40 @@ pub fn Rounded.of(value: Fraction, places: Places) -> Rounded {
 
   Rounded { scaled, places }
 }
+
+// Reads on until every digit is certain. Returns none if the effort runs out first, as it must if
+// irrational inputs put the answer exactly on a half.
+pub fn round(edit answer: Estimate, places: Places, effort: u32) -> Rounded? {
+  while answer.can_narrow(effort) {
+    (before, terms_before) = (answer.bounds(), answer.expansion.convergents.term_count)
+    answer.narrow(effort)
+    known = answer.bounds() else continue
+    if certain_rounding(known, places) is some(rounded) { return rounded }
+
+    if answer.expansion.convergents.term_count > terms_before {
+      answer.renew_effort()
+    } else if not answer.can_narrow(effort) and is_closing_in(before, known, places) {
+      answer.repeat_round()
+    }
+  }
+
+  none
+}
+
+fn certain_rounding(answer: Bounds, places: Places) -> Rounded? {
+  rounded = Rounded.of(answer.low, places)
+  if rounded == Rounded.of(answer.high, places) { rounded } else { none }
+}
+
+// Whether a round gained a digit while there were places still to reach. That can happen only so
+// often, and it lets an answer whose term is stuck have more places than one effort would give.
+fn is_closing_in(before: Bounds?, after: Bounds, places: Places) -> Bool {
+  digits_before = digits_known(before else return true)
+  digits_before < F64(places) and digits_known(after) >= digits_before + 1.0
+}
+
+// Roughly how many places the two ends agree to.
+fn digits_known(answer: Bounds) -> F64 { -answer.log_width() / F64(10).ln() }
 
 pub Rounded is Shown {
   fn text(self) -> Text {
