@@ -16,7 +16,11 @@ pub type Estimate {
 const first_allowance = 16
 const allowance_growth = 4
 
-pub fn Estimate.new(take expansion: Expansion) -> Estimate { Estimate { expansion } }
+// Starts from any terms that have been found already.
+pub fn Estimate.new(take expansion: Expansion) -> Estimate {
+  if expansion.convergents.term_count == 0 { return Estimate { expansion } }
+  Estimate { interval: expansion.bracket(), expansion }
+}
 
 pub fn Estimate.bounds(self) -> Bounds? {
   claim every guess: Guess {

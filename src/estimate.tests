@@ -52,3 +52,11 @@ test "a division by zero has no bounds, and is read no further" {
   expect undefined.narrow_fully(1000) == 1
   expect undefined.divides_by_zero and undefined.ends() == "none"
 }
+
+test "an estimate starts from the terms that were found before it" {
+  var half = Expansion.of(expression.parse("1 / 2").amount)
+  _ = half.next_term(0)
+  expect Estimate(half).ends() == "0/1 1/1"
+  _ = half.next_term(0)
+  expect Estimate(half).ends() == "1/2 1/2"
+}

@@ -2,12 +2,14 @@
 import cli
 import io
 import scan
+import ./estimate { Estimate }
 import ./expansion { Expansion }
 import ./expression
 import ./fraction { Fraction }
 import ./judge { Judge }
 import ./quantity { Mistake }
 import ./report { Ending, Question, Style }
+import ./rounding { Places }
 
 // Converts a distance into an absurd unit, in ever more pedantic fractions.
 //
@@ -22,6 +24,7 @@ data Options {
   unit: Text = "giraffes",
   terms: TermCount?,     // stop after N terms (default: 12, or all if the inputs are rational)
   within: cli.AnyText?,  // end with the simplest fraction that's within MARGIN
+  decimals: Places?,     // add the true answer, rounded to N places (0 to 10000)
   effort: u32 = 1000,    // give up on a term or a judgment after N reads for each endless input
   plain: Bool,           // print bare terms and fractions, for other programs to read
   units: Bool,           // list the units
@@ -34,6 +37,7 @@ Options is cli.Cli {
   unit as "UNIT",
   terms as "-n --terms",
   within as "-w --within MARGIN",
+  decimals as "-d --decimals",
   effort as "-e --effort"
 }
 
@@ -142,7 +146,17 @@ fn run(options: Options) -> Exit {
   io.write_stdout(style.opening())
   ending = unfold(edit expansion, edit judge, options, style)
   io.write_stdout(style.closing(ending, expansion))
-  if ending is :unsettled(_) | :undecided(_, _) { :unsettled } else { :answered }
+  if ending is :unsettled(_) | :undecided(_, _) { return :unsettled }
+
+  places = options.decimals else return :answered
+  var answer = Estimate(expansion)
+  rounded = rounding.round(edit answer, places, options.effort) else {
+    io.write_stdout(style.unrounded(answer))
+    return :unsettled
+  }
+
+  io.write_stdout(style.decimal_line(rounded))
+  :answered
 }
 
 fn complain(exit: Exit, message: Str) -> Exit {

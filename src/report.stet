@@ -2,11 +2,13 @@
 part proofs/report
 
 import ./convergents { Convergents }
+import ./estimate { Estimate }
 import ./expansion { Expansion, Interval }
 import ./fraction { Fraction }
 import ./integer { Integer }
 import ./judge { Doubt, Judge }
 import ./ratio { Ratio, ratio }
+import ./rounding { Rounded }
 import ./units { Unit }
 
 pub type Style = plain | pedantic(Question)
@@ -94,9 +96,27 @@ fn plain_closing(ending: Ending) -> Text {
     :exact => "exact\n"
     :enough_terms => "more\n"
     :verdict(simplest) => "within {simplest}\n"
-    :unsettled(some(interval)) | :undecided(_, some(interval)) =>
-      "between {interval.low} {interval.high}\n"
-    :unsettled(none) | :undecided(_, none) => "unbounded\n"
+    :unsettled(interval) | :undecided(_, interval) => plain_interval(interval)
+  }
+}
+
+fn plain_interval(interval: Interval?) -> Text {
+  if interval is some(known) { "between {known.low} {known.high}\n" } else { "unbounded\n" }
+}
+
+pub fn Style.decimal_line(self, rounded: Rounded) -> Text {
+  match self {
+    :plain => "decimal {rounded}\n"
+    :pedantic(question) =>
+      "Rounded, if you insist, the true answer is {question.with_unit(rounded.text())}.\n"
+  }
+}
+
+// Takes the place of a decimal that the effort ran out on.
+pub fn Style.unrounded(self, answer: Estimate) -> Text {
+  match self {
+    :plain => plain_interval(answer.interval)
+    :pedantic(question) => "{question.give_up("The decimal", answer.interval).join("\n")}\n"
   }
 }
 
@@ -207,8 +227,9 @@ fn Question.unit_name(self) -> Text {
   if units.find(@unit) is some(unit) { unit.plural } else { "times ({@unit})" }
 }
 
-fn Question.amount(self, count: Fraction) -> Text {
-  number = mixed(count)
+fn Question.amount(self, count: Fraction) -> Text { @with_unit(mixed(count)) }
+
+fn Question.with_unit(self, number: Str) -> Text {
   if number == "1" and units.find(@unit) is some(unit) { return "1 {unit.singular}" }
   "{number} {@unit_name()}"
 }

@@ -26,20 +26,22 @@ pub fn Rounded.of(value: Fraction, places: Places) -> Rounded {
 // Reads on until every digit is certain. Returns none if the effort runs out first, as it must if
 // irrational inputs put the answer exactly on a half.
 pub fn round(edit answer: Estimate, places: Places, effort: u32) -> Rounded? {
-  while answer.can_narrow(effort) {
-    (before, terms_before) = (answer.bounds(), answer.expansion.convergents.term_count)
-    answer.narrow(effort)
-    known = answer.bounds() else continue
-    if certain_rounding(known, places) is some(rounded) { return rounded }
+  loop {
+    known = answer.bounds()
+    if known is some(bounds) and certain_rounding(bounds, places) is some(rounded) {
+      return rounded
+    }
 
+    if not answer.can_narrow(effort) { return none }
+
+    terms_before = answer.expansion.convergents.term_count
+    answer.narrow(effort)
     if answer.expansion.convergents.term_count > terms_before {
       answer.renew_effort()
-    } else if not answer.can_narrow(effort) and is_closing_in(before, known, places) {
+    } else if not answer.can_narrow(effort) and is_closing_in(known, answer.bounds(), places) {
       answer.repeat_round()
     }
   }
-
-  none
 }
 
 fn certain_rounding(answer: Bounds, places: Places) -> Rounded? {
@@ -49,9 +51,10 @@ fn certain_rounding(answer: Bounds, places: Places) -> Rounded? {
 
 // Whether a round gained a digit while there were places still to reach. That can happen only so
 // often, and it lets an answer whose term is stuck have more places than one effort would give.
-fn is_closing_in(before: Bounds?, after: Bounds, places: Places) -> Bool {
+fn is_closing_in(before: Bounds?, after: Bounds?, places: Places) -> Bool {
+  digits_after = digits_known(after else return false)
   digits_before = digits_known(before else return true)
-  digits_before < F64(places) and digits_known(after) >= digits_before + 1.0
+  digits_before < F64(places) and digits_after >= digits_before + 1.0
 }
 
 // Roughly how many places the two ends agree to.
