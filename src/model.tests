@@ -209,3 +209,23 @@ pub fn Number.lines_within(self, reach: Number, max_terms: Size) -> List<Text> {
   if @verdict_line(reach) is some(ending) { lines.push(ending) }
   lines
 }
+
+// Long division, one digit at a time, and then up by one if half or more is left.
+fn Exact.decimal(self, places: Size) -> Text {
+  var count = floor_of(@top.abs(), @bottom), left = @top.abs().sub(count.mul(@bottom))
+  for _ in 0..places {
+    digit = floor_of(left.mul_int(10), @bottom)
+    (count, left) = (count.mul_int(10).add(digit), left.mul_int(10).sub(digit.mul(@bottom)))
+  }
+
+  if left.mul_int(2).compare(@bottom) >= 0 { count = count.add_int(1) }
+  var text = "{count}".pad_start(places + 1, '0')
+  if places > 0 { text.insert(text.size - places, ".") }
+  if @top.negative and not count.is_zero() { "-{text}" } else { text }
+}
+
+// Returns none if the answer can't be told from a half.
+pub fn Number.decimal_line(self, places: Size) -> Text? {
+  text = @low.decimal(places)
+  if text == @high.decimal(places) { "decimal {text}" } else { none }
+}
