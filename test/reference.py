@@ -11,7 +11,7 @@ if hasattr(sys, "set_int_max_str_digits"):
     sys.set_int_max_str_digits(0)
 
 TERMS = 3000
-SCALE = 10**5000  # A term uses up about one digit.
+SCALE = 10**10100  # A term uses up about one digit, and a decimal may have 10,000 places.
 
 
 def run(*arguments, exit_code=0):
@@ -74,6 +74,15 @@ def check_verdict(distance, unit, margin, value, reach):
     assert Fraction((p * (q - below) + 1) // q, q - below) > value + reach
 
 
+def check_decimal(places, value, *question):
+    *lines, last = run("--plain", "--decimals", str(places), *question)
+    assert lines == run("--plain", *question), question
+
+    whole, part = re.fullmatch(r"decimal (-?[1-9]\d*)\.(\d+)", last).groups()
+    assert len(part) == places
+    assert abs(int(whole + part) - value * 10**places) < Fraction(1, 2), question
+
+
 bathtub = sqrt(170**2 + 70**2) / 100
 pizza = (16 * arccot(5) - 4 * arccot(239)) * Fraction("0.3048")
 
@@ -118,3 +127,15 @@ check_verdict(f"sqrt({10**1200 + 1})", "1", f"1 / {10**601}",
 # It gives up in good time on a margin that won't settle, however many endless inputs it has.
 assert run("--plain", "-w", "1/(pi - pi)" + " + pi" * 1000, "2", "1", exit_code=3) == [
     "2 2/1", "between 2/1 2/1"]
+
+# Thousands of places at the default effort, even if a term is stuck.
+check_decimal(5000, crusts, "12 km", "pizza crusts")
+check_decimal(10000, -12000 / bathtub, "--", "-12 km", "bathtub diagonals")
+check_decimal(10000, Fraction(7**3000, 3**4000), "-n", "1", f"{7**3000}", f"{3**4000}")
+check_decimal(3000, Fraction(24000, 11), "-n", "1", "12 km * pi / pi")
+
+# It gives up in good time on a half that's 800 places down, and beyond a term that's as long.
+half = "1.3" + "7" * 799 + "5"
+*_, last = run("--plain", "-n", "1", "-d", "800", f"{half} * pi", "pi", exit_code=3)
+word, low, high = last.split()
+assert word == "between" and Fraction(low) < Fraction(half) < Fraction(high)
