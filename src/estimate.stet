@@ -18,6 +18,8 @@ const allowance_growth = 4
 
 // Starts from any terms that have been found already.
 pub fn Estimate.new(take expansion: Expansion) -> Estimate {
+  claim identical(result.expansion, old expansion)
+
   if expansion.convergents.term_count == 0 { return Estimate { expansion } }
   Estimate { interval: expansion.bracket(), expansion }
 }

@@ -122,6 +122,8 @@ fn ending_without_term(edit judge: Judge) -> Ending? {
 }
 
 fn run(options: Options) -> Exit {
+  claim before print_decimal(_, _, _, _) { Style.closing called }
+
   distance = options.distance else {
     io.write_stdout(report.catalogue())
     return :answered
@@ -150,12 +152,20 @@ fn run(options: Options) -> Exit {
 
   places = options.decimals else return :answered
   var answer = Estimate(expansion)
-  rounded = rounding.round(edit answer, places, options.effort) else {
+  print_decimal(edit answer, places, options.effort, style)
+}
+
+// It comes after the ending, so nothing that it reads can change a term or a verdict.
+fn print_decimal(edit answer: Estimate, places: Places, effort: u32, style: Style) -> Exit {
+  claim identical(answer.expansion.question, old answer.expansion.question)
+  claim before Style.decimal_line(_, shown, _) { shown.places == places }
+
+  rounded = rounding.round(edit answer, places, effort) else {
     io.write_stdout(style.unrounded(answer))
     return :unsettled
   }
 
-  io.write_stdout(style.decimal_line(rounded))
+  io.write_stdout(style.decimal_line(rounded, proof_only(answer.expansion)))
   :answered
 }
 

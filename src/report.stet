@@ -104,7 +104,10 @@ fn plain_interval(interval: Interval?) -> Text {
   if interval is some(known) { "between {known.low} {known.high}\n" } else { "unbounded\n" }
 }
 
-pub fn Style.decimal_line(self, rounded: Rounded) -> Text {
+pub fn Style.decimal_line(self, rounded: Rounded, answer: ProofOnly<Expansion>) -> Text {
+  proved require rounded.is_true_of(answer)
+  claim if self is :plain { result == "decimal ".bytes + rounded.written() + "\n" }
+
   match self {
     :plain => "decimal {rounded}\n"
     :pedantic(question) =>
@@ -114,6 +117,16 @@ pub fn Style.decimal_line(self, rounded: Rounded) -> Text {
 
 // Takes the place of a decimal that the effort ran out on.
 pub fn Style.unrounded(self, answer: Estimate) -> Text {
+  claim if self is :plain and answer.interval is some(bounds) {
+    answer.expansion.is_within(bounds)
+      and result
+        == "between ".bytes
+          + bounds.low.value().written()
+          + " "
+          + bounds.high.value().written()
+          + "\n"
+  }
+
   match self {
     :plain => plain_interval(answer.interval)
     :pedantic(question) => "{question.give_up("The decimal", answer.interval).join("\n")}\n"

@@ -1,17 +1,53 @@
 // The answer as a decimal.
 import ./bounds { Bounds }
 import ./estimate { Estimate }
+import ./expansion { Expansion }
 import ./fraction { Fraction }
+import ./guess { Guess }
 import ./integer { Integer, power_of_ten }
+import ./ratio { Ratio, ratio }
 
 pub type Places = Int where 0 <= it <= 10_000, "has to be from 0 to 10000"
 
 // The number scaled / 10^places.
 pub data Rounded { scaled: Integer, places: Places }
 
+// Whether x is within half of the last place. If it's exactly a half, x is the nearer to zero.
+pub spec fn Rounded.is_rounding_of(self, x: Ratio) -> Bool {
+  (count, scale) = (@scaled.value(), Int(10).power(@places))
+  (least, most) = (ratio(2 * count - 1, 2 * scale), ratio(2 * count + 1, 2 * scale))
+  x.bottom > 0
+    and (if count > 0 { least.is_at_most(x) } else { least.is_below(x) })
+    and (if count < 0 { x.is_at_most(most) } else { x.is_below(most) })
+}
+
+pub spec fn Rounded.is_true_of(self, answer: Expansion) -> Bool {
+  every guess: Guess {
+    if answer.admits(guess) { @is_rounding_of(answer.answer(guess)) }
+  }
+}
+
+pub spec fn Rounded.written(self) -> [u8] {
+  (count, scale) = (@scaled.value(), Int(10).power(@places))
+  if @places == 0 { return signed_decimal(count) }
+  size = max(count, -count)
+  digits = decimal(size / scale) + "." + zero_padded(size % scale, @places)
+  if count < 0 { "-".bytes + digits } else { digits }
+}
+
+// No other decimal with as many places is nearer to the number.
+pub proof fn rounding_is_nearest(rounded: Rounded, x: Ratio, other: Int) {
+  require rounded.is_rounding_of(x)
+
+  spec scale = Int(10).power(rounded.places)
+  claim x.distance_to(ratio(rounded.scaled.value(), scale))
+    .is_at_most(x.distance_to(ratio(other, scale)))
+}
+
 // A half rounds away from zero.
 pub fn Rounded.of(value: Fraction, places: Places) -> Rounded {
   require value.denominator.is_positive()
+  claim result.places == places, result.is_rounding_of(value.value())
 
   shifted = Fraction(value.numerator.times(power_of_ten(places)), value.denominator)
   scaled = if value.numerator.is_negative {
@@ -26,7 +62,14 @@ pub fn Rounded.of(value: Fraction, places: Places) -> Rounded {
 // Reads on until every digit is certain. Returns none if the effort runs out first, as it must if
 // irrational inputs put the answer exactly on a half.
 pub fn round(edit answer: Estimate, places: Places, effort: u32) -> Rounded? {
+  claim identical(answer.expansion.question, old answer.expansion.question)
+  claim if result is some(found) {
+    found.places == places and found.is_true_of(answer.expansion)
+  }
+
   loop {
+    invariant identical(answer.expansion.question, old answer.expansion.question)
+
     known = answer.bounds()
     if known is some(bounds) and certain_rounding(bounds, places) is some(rounded) {
       return rounded
@@ -45,6 +88,11 @@ pub fn round(edit answer: Estimate, places: Places, effort: u32) -> Rounded? {
 }
 
 fn certain_rounding(answer: Bounds, places: Places) -> Rounded? {
+  claim if result is some(found) { found.places == places }
+  claim every x: Ratio {
+    if result is some(found) and answer.hold(x) { found.is_rounding_of(x) }
+  }
+
   rounded = Rounded.of(answer.low, places)
   if rounded == Rounded.of(answer.high, places) { rounded } else { none }
 }
@@ -62,10 +110,26 @@ fn digits_known(answer: Bounds) -> F64 { -answer.log_width() / F64(10).ln() }
 
 pub Rounded is Shown {
   fn text(self) -> Text {
+    claim result == @written()
+
     if @places == 0 { return @scaled.text() }
 
     sign = if @scaled.is_negative { "-" } else { "" }
     (whole, part) = @scaled.magnitude.divide(power_of_ten(@places).magnitude)
-    "{sign}{whole}.{part.text().pad_start(@places, '0')}"
+    proof division_is_unique(
+      @scaled.magnitude.value(),
+      Int(10).power(@places),
+      whole.value(),
+      part.value(),
+    )
+    digits = part.text()
+    zeros = "0".repeat(@places - digits.size)
+    prove zeros == repeated_byte('0', @places - digits.size)
+    "{sign}{whole}.{zeros}{digits}"
   }
+}
+
+proof fn division_is_unique(n: Int, divisor: Int, quotient: Int, remainder: Int) {
+  require quotient >= 0, 0 <= remainder < divisor, quotient * divisor + remainder == n
+  claim quotient == n / divisor, remainder == n % divisor
 }
