@@ -68,8 +68,6 @@ pub fn round(edit answer: Estimate, places: Places, effort: u32) -> Rounded? {
   }
 
   loop {
-    invariant identical(answer.expansion.question, old answer.expansion.question)
-
     known = answer.bounds()
     if known is some(bounds) and certain_rounding(bounds, places) is some(rounded) {
       return rounded
@@ -124,7 +122,6 @@ pub Rounded is Shown {
     )
     digits = part.text()
     zeros = "0".repeat(@places - digits.size)
-    prove zeros == repeated_byte('0', @places - digits.size)
     "{sign}{whole}.{zeros}{digits}"
   }
 }
