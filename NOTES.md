@@ -54,6 +54,6 @@
   within 1 m. Nor does a fraction that's exactly on the limit, even if it's 0 and the margin is 100%.
 - If the first term's fraction can't be told from the limit, the command gives up even if the verdict
   is certain, as for 2.7 pizza crusts within 0.7 of one.
-- A decimal doesn't need more `--effort` for having more places. Effort starts again whenever it
-  finds a term. If a term is stuck, it's also given again each time that it narrows the answer
-  tenfold, and for the last time once the answer is known to within one of the last place.
+- Effort starts again for the decimal, and with each term that it finds. If a term is stuck, effort
+  is given again each time that it narrows the answer tenfold, and for the last time once the answer
+  is known to within one of the last place. So more places seldom need more `--effort`.

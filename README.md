@@ -28,6 +28,17 @@ To get one fraction to quote, say how close is close enough:
 
     Call it 6527 4/29 bathtub diagonals. That's within 5 mm, and nothing simpler is.
 
+For a decimal whose every digit you can trust, say how many places you want:
+
+    $ giraffes "12 km" "bathtub diagonals" --terms 2 --decimals 4
+    How many bathtub diagonals is 12 km?
+
+      1. [6527]            Roughly speaking, more than 6527
+      2. [7]                           Well, less than 6527 1/7
+
+    Call it 6527 1/7 bathtub diagonals, if you must. I could go on (--terms).
+    Rounded, if you insist, the true answer is 6527.1395 bathtub diagonals.
+
 Some questions can't be settled by any finite amount of reading:
 
     $ giraffes "1 bathtub diagonal" "bathtub diagonals"
@@ -47,14 +58,20 @@ expression has decimal numbers, units, `+ - * /`, parentheses, `pi`, `sqrt(x)` a
 | `--units` | Lists the units, from beard seconds to pizza crusts. |
 | `-n`, `--terms N` | Stops after N terms. The default is 12, or all of them if the inputs are rational. With a margin there's no default. |
 | `-w`, `--within MARGIN` | Stops at the first term whose fraction is close enough, and ends with the simplest fraction that is. |
-| `-e`, `--effort N` | Gives up on a term, or a judgment about the margin, that needs more than N reads of any one root or pi. The default is 1000. |
-| `--plain` | Prints `TERM P/Q` lines, and then `exact`, `more`, `within P/Q`, `between P/Q P/Q` or `unbounded`. |
+| `-d`, `--decimals N` | Follows the ending with the true answer, rounded to N places, from 0 to 10000. |
+| `-e`, `--effort N` | Gives up on a term, a judgment about the margin, or a decimal's next digit that needs more than N reads of any one root or pi. The default is 1000. |
+| `--plain` | Prints `TERM P/Q` lines, and then `exact`, `more`, `within P/Q`, `between P/Q P/Q` or `unbounded`. A decimal's line is like `decimal 6527.1395`. |
 
 A margin is a positive expression of the distance's kind, such as `"toast diagonal / 1000"`, or a
 percentage of the distance's size, such as `0.5%`. A fraction is close enough if that many units is
 no further than the margin from the distance. The *verdict* is the one with the smallest
 denominator, and needn't be any term's fraction. Of several whole numbers it's the nearest, or the
 lower of two that tie. It can be certain when a term isn't, as for 2 pizza crusts in pizza crusts.
+
+The decimal isn't the last fraction or the verdict, so `--terms` and `--within` don't change its
+digits. A half rounds away from zero, and a decimal that's all zeros has no minus sign. There's none
+after an ending that gives up. If the rounding itself won't settle, as for 2.5 pizza crusts in pizza
+crusts with `-n 1 -d 0`, you get the interval that's been proved in its place, and the exit code is 3.
 
 It exits with 0 for an answer, 1 for a bad expression or margin, 2 for a bad option, 3 if something
 didn't settle, 4 if the output couldn't be written, and 141 if its reader went away.
@@ -63,7 +80,9 @@ didn't settle, 4 if the output couldn't be written, and 141 if its reader went a
 Giving up takes about 0.1 s for each pi that uses up its effort. The time goes as the square of a
 number's length, so one with 10,000 digits can hold up the first term for seconds, and one with
 100,000 for many minutes. A margin with 2,000 zeros after the point takes about a second to meet,
-and that time goes as the cube of the number of zeros.
+and that time goes as the cube of the number of zeros. 12 km in pizza crusts takes about 2 s to
+5,000 places, and 13 s to 10,000. A decimal that has to get past a term with 2,000 digits, in a
+question with pi, can take a minute.
 
 ## How sure is it?
 The proofs begin once the expressions have been read, as formulas of fractions, square roots and
@@ -80,13 +99,16 @@ pi. They're for numbers of any size, and for calls that return.
 - A verdict is within the margin, and no fraction with a smaller denominator is. If it's a whole
   number, it's the nearest, or the lower of two that tie. A term's fraction is never misjudged as
   close enough, or as too far off (src/judge.stet).
+- A decimal that's printed is the formula's answer, rounded to the places that were asked for, with
+  a half going away from zero. No decimal with as many places is nearer. It's written digit for
+  digit, and is only worked out after the ending (src/rounding.stet, src/main.stet).
 - A formula that has only fractions never runs out of effort on a term, and its answer is that of
   ordinary fraction arithmetic. One that divides by zero gets no term, and no other is refused for
   that while its terms are being found.
 - The big integers add, subtract, multiply, divide, compare and take square roots exactly, and are
   read and written digit for digit. No run of digits is refused (src/natural.stet,
   src/integer.stet).
-- With `--plain`, a term's line and the last line are made of exactly those numbers.
+- With `--plain`, a term's line, the ending and a decimal's line are made of exactly those numbers.
 
 **Where the proofs stop.** The prover has no irrational numbers. So each root or pi has a *window*,
 the range that its terms so far confine it to, and the claims hold for every choice of fractions
@@ -107,11 +129,15 @@ irrational numbers among them is ordinary mathematics, and isn't checked. Pi is 
 - That the terms stop at the first that's close enough, that a verdict comes when it should, as it
   always does if everything is rational, and that a bad margin is refused. Random typed margins are
   compared with the model, and small ones with a search of every denominator (src/judge.tests).
+- That a decimal comes when it should, as it always does if everything is rational, that the command
+  gives up on it otherwise, and that the output before it is just what it would be without
+  `--decimals`. Random typed questions are asked both ways, and compared with the model.
 - That there's an interval to report once a term has been printed, and that it's narrow.
 - The prose, including its mixed numbers and where it puts each number, the exit codes, and that the
   lines reach the output.
-- Speed. Runs of 3,000 terms, margins with 2,000 zeros, and the longest and deepest questions, are
-  checked against Python's integers under a time limit (test/reference.py).
+- Speed. Runs of 3,000 terms, margins with 2,000 zeros, decimals with 10,000 places, and the longest
+  and deepest questions, are checked against Python's integers under a time limit
+  (test/reference.py).
 
 **Checked as it runs:** the `require` and `where` lines, such as that a denominator is positive. If
 one failed, the command would stop with a panic.
