@@ -85,12 +85,14 @@ and that time goes as the cube of the number of zeros. 12 km in pizza crusts tak
 question with pi, can take a minute.
 
 ## How sure is it?
-The proofs begin once the expressions have been read, as formulas of fractions, square roots and
-pi. They're for numbers of any size, and for calls that return.
+The proofs cover the arithmetic, for numbers of any size, and the text that `--plain` prints. They
+start from the formula that your question was read as, and they don't say that the command finishes.
+So reading what you typed, writing the numbers into the usual prose, and getting an answer at all
+are only tested.
 
 **Proved:**
-- Each term that's printed is that term of the formula's answer, as Euclid's algorithm would find
-  it, so none is ever taken back (src/expansion.stet, src/main.stet).
+- Each term that's printed is that term of the answer's continued fraction, so none is ever taken
+  back (src/expansion.stet, src/main.stet).
 - The command says `exact` only if its last fraction is the answer, and `more` only if it isn't.
 - Each fraction is closer to the answer than the one before. Unless it's exact, it's on the other
   side.
@@ -99,28 +101,29 @@ pi. They're for numbers of any size, and for calls that return.
 - A verdict is within the margin, and no fraction with a smaller denominator is. If it's a whole
   number, it's the nearest, or the lower of two that tie. A term's fraction is never misjudged as
   close enough, or as too far off (src/judge.stet).
-- A decimal that's printed is the formula's answer, rounded to the places that were asked for, with
-  a half going away from zero. No decimal with as many places is nearer. It's written digit for
-  digit, and is only worked out after the ending (src/rounding.stet, src/main.stet).
-- A formula that has only fractions never runs out of effort on a term, and its answer is that of
-  ordinary fraction arithmetic. One that divides by zero gets no term, and no other is refused for
-  that while its terms are being found.
+- A decimal is the answer, rounded to the places that you asked for, with a half going away from
+  zero. No decimal with as many places is nearer. It's only worked out after the ending, so it can't
+  change a term or a verdict (src/rounding.stet, src/main.stet).
+- If a question has no pi and no endless root, it never runs out of effort on a term, and its terms
+  are those that ordinary fraction arithmetic gives.
+- A question that divides by zero gets no term. While it's finding terms, the command says "can't
+  divide by zero" only if that's so.
 - The big integers add, subtract, multiply, divide, compare and take square roots exactly, and are
   read and written digit for digit. No run of digits is refused (src/natural.stet,
   src/integer.stet).
-- With `--plain`, a term's line, the ending and a decimal's line are made of exactly those numbers.
+- With `--plain`, the terms, fractions, verdict, interval and decimal are written digit for digit.
 
-**Where the proofs stop.** The prover has no irrational numbers. So each root or pi has a *window*,
-the range that its terms so far confine it to, and the claims hold for every choice of fractions
-from those windows (src/guess.stet, src/window.stet). It's proved that no window is empty, and that
-a root is strictly inside its own (src/source.stet). The step from all those fractions to the
-irrational numbers among them is ordinary mathematics, and isn't checked. Pi is taken to be
-4/(1 + 1/(3 + 4/(5 + 9/(7 + ...)))).
+**Roots and pi.** The prover has no irrational numbers. So each root or pi has a *window*, the range
+that it's been narrowed to so far, and the rules above are proved for every fraction in that window
+(src/guess.stet, src/window.stet). It's proved that no window is empty, and that a root is strictly
+inside its own (src/source.stet). That the rules then hold for the irrational number itself is
+ordinary mathematics, and isn't checked. Pi is taken to be 4/(1 + 1/(3 + 4/(5 + 9/(7 + ...)))).
 
 **Only tested:**
-- Turning what's typed into the formula, which includes dimensions and what's inside `sqrt` and
-  `diagonal`. Random typed questions, with pi, roots and units, are run through the command and
-  compared with a separate model (src/typing.tests, src/model.tests).
+- Turning what's typed into the formula and the margin. That includes decimal points, percentages,
+  the order of operations, dimensions, and what's inside `sqrt` and `diagonal`. Random typed
+  questions, with pi, roots and units, are run through the command and compared with a separate
+  model (src/typing.tests, src/model.tests).
 - Each unit's length, against that model's own table.
 - That pi's continued fraction is pi, against Machin's formula.
 - That the command finishes: it comes to the end of a rational answer, settles the terms that it
@@ -133,8 +136,8 @@ irrational numbers among them is ordinary mathematics, and isn't checked. Pi is 
   gives up on it otherwise, and that the output before it is just what it would be without
   `--decimals`. Random typed questions are asked both ways, and compared with the model.
 - That there's an interval to report once a term has been printed, and that it's narrow.
-- The prose, including its mixed numbers and where it puts each number, the exit codes, and that the
-  lines reach the output.
+- The prose: its mixed numbers, its "more than" and "less than", and where it puts each number.
+- The exit codes, and that the lines reach the output.
 - Speed. Runs of 3,000 terms, margins with 2,000 zeros, decimals with 10,000 places, and the longest
   and deepest questions, are checked against Python's integers under a time limit
   (test/reference.py).
