@@ -46,6 +46,25 @@ test "a bad question gets no terms" with scenarios {
   })
 }
 
+// The complaint about the character that's `at` bytes into `line`.
+fn refused_at(message: Str, line: Str, at: Size) -> CommandResult {
+  refused("{message}\n  {line}\n  {" ".repeat(at)}^")
+}
+
+const comma_advice = "leave out thousands separators, or put a space after the comma"
+
+test "a comma that may separate thousands is refused" with scenarios {
+  with_tool(() => {
+    expect run_command("'diagonal(1,500, 2,000) m' m")
+      == refused_at(comma_advice, "diagonal(1,500, 2,000) m", 10)
+    expect run_command("'12 km' 'diagonal(300,400) m'")
+      == refused_at(comma_advice, "diagonal(300,400) m", 12)
+
+    sides = "(diagonal(3,4) + diagonal(300, 400) + diagonal(3000,4000)) m + diagonal(300 m,400 m)"
+    expect run_command("--plain '{sides}' m") == printed(["6005 6005/1", "exact"])
+  })
+}
+
 test "a reader that goes away ends the tool with 141" with scenarios {
   with_tool(() => {
     process = start_command("12km")
