@@ -65,6 +65,46 @@ test "a comma that may separate thousands is refused" with scenarios {
   })
 }
 
+// Asks with this length as the distance, as the unit and as the margin.
+fn ask_everywhere(length: Str) -> List<CommandResult> {
+  questions: List<Text> = ["-- '{length}' m", "-- m '{length}'", "-w '{length}' 12km"]
+  questions.map(question => run_command("--plain -n 4 {question}"))
+}
+
+// A sign with no space around it gets the advice, if there is any. Otherwise spaces don't matter.
+fn check_spacing(before: Str, sign: Str, after: Str, advice: Str?) {
+  spaced = ask_everywhere("{before} {sign} {after}")
+  expect spaced.all(result => result.exit_code == 0)
+  expect ask_everywhere("{before}{sign} {after}") == spaced
+  expect ask_everywhere("{before} {sign}{after}") == spaced
+
+  tight = "{before}{sign}{after}"
+  refusal = advice.map(message => refused_at(message, tight, before.size))
+  expect ask_everywhere(tight) == spaced.map(answer => refusal else answer)
+}
+
+test "a comma separates two sides, unless it's between a digit and exactly three" with scenarios {
+  (left, ends_in_digit) = each(("7", true), ("0.1234", true), ("7.", false), ("(7)", false))
+  digit_count = each(0..=6)
+  with_tool(() => {
+    for tail in [".5", ".500,1", "/7, 1", ""] {
+      if digit_count == 0 and not tail.starts_with(".") { continue }
+      advice = if ends_in_digit and digit_count == 3 { some(comma_advice) } else { none }
+      check_spacing("diagonal(2,3, {left}", ",", "{"090807"[..digit_count]}{tail}) m", advice)
+    }
+  })
+}
+
+test "a thousands comma gets the same advice outside a diagonal" with scenarios {
+  with_tool(() => {
+    for length in ["1,000 km", "1,000,000m", "1,000"] {
+      expect ask_everywhere(length).all(result => result == refused_at(comma_advice, length, 1))
+    }
+
+    expect run_command("-w 1,000% 12km") == refused_at(comma_advice, "1,000%", 1)
+  })
+}
+
 test "a reader that goes away ends the tool with 141" with scenarios {
   with_tool(() => {
     process = start_command("12km")
