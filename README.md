@@ -53,6 +53,10 @@ expression has decimal numbers, units, `+ - * /`, parentheses, `pi`, `sqrt(x)` a
 `diagonal(x, y, ...)`, as in `"2 * (diagonal(3 km, 1/2 mi) + 4 corgis)"`. What's inside `sqrt` or
 `diagonal` has to be rational.
 
+A comma is refused if it has a digit straight before it and exactly three digits straight after it,
+as in `1,500` or `diagonal(300,400)`. Leave out thousands separators, or put a space after the
+comma. Any other comma separates two sides of a diagonal, as in `diagonal(3,4)`.
+
 | Option | What it does |
 |-|-|
 | `--units` | Lists the units, from beard seconds to pizza crusts. |

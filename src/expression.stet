@@ -21,6 +21,7 @@ const letters = ascii_set_where(c => c is 'a'..='z' | 'A'..='Z')
 const deepest_nesting = 200
 
 pub fn parse(text: Str) -> Quantity fails scan.ParseError {
+  check_commas(text)
   var input = scan.new(text)
   total = parse_sum(edit input, depth: 0)
   if input.skip_to_token() is not none { fail input.error("expected +, -, * or /") }
@@ -30,12 +31,23 @@ pub fn parse(text: Str) -> Quantity fails scan.ParseError {
 pub fn parse_margin(text: Str) -> Margin fails scan.ParseError {
   if not text.has('%') { return :amount(parse(text)) }
 
+  check_commas(text)
   var input = scan.new(text)
   _ = input.skip_to_token()
   percent = parse_number(edit input)
   input.expect_token("%")
   if input.skip_to_token() is not none { fail input.error("expected nothing after %") }
   :share(percent.combine(:divide, Fraction.whole(Integer(100))))
+}
+
+// "1,500" could be one number, or two sides of a diagonal.
+fn check_commas(text: Str) {
+  for at in 1..text.size {
+    if text[at] == ',' and digits.has(text[at - 1]) and text.skip(at + 1, digits) == at + 4 {
+      fail scan.new(text)
+        .error_at(at, "leave out thousands separators, or put a space after the comma")
+    }
+  }
 }
 
 fn length_of(unit: Unit) -> Quantity {

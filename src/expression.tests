@@ -51,7 +51,9 @@ test "a mistake is pointed out where it is" {
   expect complaint("") == "1: expected a number or a unit"
   expect complaint("1 + .") == "5: expected a digit"
   expect complaint("5 ft 7 in") == "6: expected +, -, * or /"
-  expect complaint("1,000 km") == "2: expected +, -, * or /"
+  expect complaint("1,5 km") == "2: expected +, -, * or /"
+  expect complaint("1,000 km")
+    == "2: leave out thousands separators, or put a space after the comma"
   expect complaint("2 pi km") == "3: expected * before pi"
   expect complaint("3 pink whales") == "3: no unit is called \"pink whales\" (see --units)"
   expect complaint("1 km + 2") == "6: a length and a plain number don't mix"
