@@ -105,6 +105,17 @@ test "a thousands comma gets the same advice outside a diagonal" with scenarios 
   })
 }
 
+const dash_advice = "write + to add, or put spaces around the - to subtract"
+
+test "a dash that may join feet and inches is refused" with scenarios {
+  with_tool(() => {
+    expect run_command("'5 ft-7 in' in") == refused_at(dash_advice, "5 ft-7 in", 4)
+    expect run_command("--within 1ft-.5in '12 km'") == refused_at(dash_advice, "1ft-.5in", 3)
+    expect run_command("--plain -n 3 '(pi-3) * (5 ft - 7 in -1 in- 2 in)' pizza-crust")
+      == printed(["0 0/1", "5 1/5", "3 3/16", "more"])
+  })
+}
+
 test "a reader that goes away ends the tool with 141" with scenarios {
   with_tool(() => {
     process = start_command("12km")
