@@ -116,6 +116,44 @@ test "a dash that may join feet and inches is refused" with scenarios {
   })
 }
 
+test "a dash between any unit's name and a number is refused" with scenarios {
+  unit = each(Unit.all)
+  names: List<Text> = [unit.name, unit.plural.replace(" ", "-").upper_ascii(), unit.symbol]
+  with_tool(() => {
+    for name in names {
+      if not name.is_empty() {
+        check_spacing("9 {name}", "-", "1 {unit.singular}", dash_advice)
+      }
+    }
+  })
+}
+
+test "a dash subtracts, unless it's between a unit's name and a number" with scenarios {
+  (left, ends_in_unit) = each(
+    ("5km", true),
+    ("km", true),
+    ("2*metres", true),
+    ("m*m/mm", true),
+    ("1 m - -km", true),
+    ("(5 km)", false),
+    ("km*pi", false),
+    ("km*5", false),
+  )
+  (right, starts_with_number) = each(
+    ("7 in", true),
+    (".5in", true),
+    ("0.5 in", true),
+    ("1/2 in", true),
+    ("(7 in)", false),
+    ("-7 in", false),
+  )
+  advice = if ends_in_unit and starts_with_number { some(dash_advice) } else { none }
+  with_tool(() => {
+    check_spacing(left, "-", right, advice)
+    check_spacing("2 * (1 mi + {left}", "-", "{right})", advice)
+  })
+}
+
 test "a reader that goes away ends the tool with 141" with scenarios {
   with_tool(() => {
     process = start_command("12km")
