@@ -20,7 +20,7 @@
 10. If my distance, unit and margin are all rational, the command never gives up.
 11. The decimal that I'm shown is the true answer, correctly rounded, down to its last digit.
 12. Asking for decimals never changes a term, a fraction or a verdict that I'm shown.
-13. A length that's written like `1,500 m` is never answered, as a distance, a unit or a margin.
+13. A length that's written like `1,500 m` or `5 ft-7 in` is never answered, wherever I write it.
 
 ## Other rules
 - The distance and the unit have to measure the same kind of thing, and so do the parts of a sum.

@@ -57,6 +57,10 @@ A comma is refused if it has a digit straight before it and exactly three digits
 as in `1,500` or `diagonal(300,400)`. Leave out thousands separators, or put a space after the
 comma. Any other comma separates two sides of a diagonal, as in `diagonal(3,4)`.
 
+A `-` is refused if it has a unit's name straight before it and a number straight after it, as in
+`5 ft-7 in`. Write `+` to add, or put a space on either side of the `-` to subtract. `pi-3`
+subtracts, since pi is no unit. Both rules apply to the distance, the unit and the margin.
+
 | Option | What it does |
 |-|-|
 | `--units` | Lists the units, from beard seconds to pizza crusts. |

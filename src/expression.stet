@@ -155,6 +155,12 @@ fn parse_unit(edit input: Scanner) -> Quantity {
 
   name = input.text_since(at)
   unit = units.find(name) else fail input.error_at(at, "no unit is called \"{name}\" (see --units)")
+
+  // On a building plan, "5 ft-7 in" is a sum.
+  if input.rest.bytes is ['-', '0'..='9', ..] | ['-', '.', '0'..='9', ..] {
+    fail input.error("write + to add, or put spaces around the - to subtract")
+  }
+
   length_of(unit)
 }
 
