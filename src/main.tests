@@ -728,11 +728,37 @@ test "the places have to be a whole number from 0 to 10000" with scenarios {
   })
 }
 
-test "there's no decimal after an ending that gives up" with scenarios {
+test "a decimal that's certain follows a term that isn't" with scenarios {
   with_tool(() => {
-    for question in ["pi pi", "-w 'pi - pi' 1 2", "1 0"] {
+    expect run_command("'toast diagonal' 'bathtub diagonals' -d 5") == printed(
+      [
+        "How many bathtub diagonals is toast diagonal?",
+        "",
+        "  1. [0]               Roughly speaking, more than 0",
+        "  2. [11]                          Well, less than 1/11",
+        "  3. [1]                 Well, actually, more than 1/12",
+        "  4. [4]                     To be fair, less than 5/59",
+        "",
+        "Term 5 refuses to settle, and I have run out of --effort.",
+        "I can prove that it's 11/130 bathtub diagonals, give or take 10^-769. I won't speculate further.",
+        "Rounded, if you insist, the true answer is 0.08462 bathtub diagonals.",
+      ],
+      exit_code: 3,
+    )
+  })
+}
+
+test "nothing follows giving up if there are no bounds, or the decimal won't settle"
+    with scenarios {
+  with_tool(() => {
+    expect run_command("--plain -d 2 '1/(pi - pi)' 1") == printed(["unbounded"], exit_code: 3)
+    for question in ["-w 'pi - pi' 1 'pi - pi'", "pi 8*pi", "-w 'pi - pi' pi 8*pi", "1 0"] {
       expect run_command("-e 20 -d 2 {question}") == run_command("-e 20 {question}")
     }
+
+    // The decimal's own effort would be enough to find bounds here.
+    expect run_command("--plain -e 200 -d 2 'sqrt(3) + sqrt(2) / 1{"0".repeat(200)}' 1")
+      == printed(["unbounded"], exit_code: 3)
   })
 }
 
