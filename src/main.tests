@@ -250,11 +250,16 @@ test "every symbol and irregular plural names the right unit" with scenarios {
 
 const compared_terms = 12
 
+fn read_bounds(line: Str) -> Number {
+  ["between", low, high] = line.words().list() else { panic("it has no interval: {line}") }
+  Number { low: model.read_fraction(low), high: model.read_fraction(high) }
+}
+
 // Checks the last line of an answer that didn't settle.
 fn check_bounds(line: Str, answer: Number) {
-  ["between", low, high] = line.words().list() else { panic("it has no interval: {line}") }
-  expect model.read_fraction(low).compare(answer.high) <= 0
-  expect model.read_fraction(high).compare(answer.low) >= 0
+  bounds = read_bounds(line)
+  expect bounds.low.compare(answer.high) <= 0
+  expect bounds.high.compare(answer.low) >= 0
 }
 
 fn ask(distance: Amount, unit: Amount, is_length: Bool, effort: Int) -> (CommandResult, Number?) {
@@ -748,6 +753,21 @@ test "a decimal that's certain follows a term that isn't" with scenarios {
   })
 }
 
+test "the decimal follows every way of giving up with an interval" with scenarios {
+  (question, decimal) = each(
+    ("pi pi", "1.00"),
+    ("-w 'pi - pi' 1 2", "0.50"),
+    ("-w 'pi - pi' -- -pi pi", "-1.00"),
+    ("-w 'sqrt(2) - 1' 'sqrt(2)' 1", "1.41"),
+    ("-w 1m '2.5 pizza crusts' 'pizza crusts'", "2.50"),
+  )
+  with_tool(() => {
+    without = run_command("--plain -e 20 {question}")
+    expect run_command("--plain -e 20 -d 2 {question}")
+      == CommandResult { exit_code: 3, stdout: "{without.stdout}decimal {decimal}\n" }
+  })
+}
+
 test "nothing follows giving up if there are no bounds, or the decimal won't settle"
     with scenarios {
   with_tool(() => {
@@ -790,12 +810,12 @@ test "a decimal that won't settle is replaced by what's been proved" with scenar
 type ModelPlaces = Int where 0 <= it <= 250
 
 // Asks with and without --decimals. With ample effort, the command has to round all that the model
-// does.
+// does. With any effort, it mustn't end on an interval that settles the decimal.
 fn check_decimal(distance: Amount, unit: Amount, options: Str, places: ModelPlaces, effort: Int) {
   (dividend, divisor) = (distance.typed(true), unit.typed(true))
   question = "--plain -e {effort} {options} -- '{dividend.text}' '{divisor.text}'"
   (without, result) = (run_command(question), run_command("-d {places} {question}"))
-  if without.exit_code != 0 {
+  if without.exit_code == 1 or without.stdout.ends_with("unbounded\n") {
     expect result == without
     return
   }
@@ -803,14 +823,15 @@ fn check_decimal(distance: Amount, unit: Amount, options: Str, places: ModelPlac
   answer = dividend.combine(:divide, divisor).value else panic("it shouldn't have an answer")
   expected = answer.decimal_line(places)
   var lines = without.stdout.lines()
-  if result.exit_code == 0 {
+  last = result.stdout.lines().last() else ""
+  if last.starts_with("decimal") {
     lines.push(expected else panic("it guessed at a half"))
-    expect result == printed(lines)
+    expect result == printed(lines, u8(without.exit_code))
   } else {
     expect expected is none or effort < ample_effort
-    last = result.stdout.lines().last() else ""
     check_bounds(last, answer)
-    lines.push(last)
+    expect read_bounds(last).decimal_line(places) is none
+    if without.exit_code == 0 { lines.push(last) }
     expect result == printed(lines, exit_code: 3)
   }
 }
@@ -834,6 +855,7 @@ test "a typed question gets the model's decimal when the unit cancels" (
   distance = Amount.combined(unit, :multiply, :number(count))
   with_tool(() => {
     check_decimal(distance, unit, "-w 1%", places, ample_effort)
+    check_decimal(distance, unit, "-n 40", places, ample_effort)
 
     // This is a half if the count ends in 5.
     check_decimal(distance, unit, "-n 1", max(count.places - 1, 0), ample_effort)
@@ -847,6 +869,19 @@ test "a typed question gets a true decimal or true bounds with little effort" (
   effort: LittleEffort,
 ) with scenarios {
   with_tool(() => check_decimal(distance, unit, "-n 1", places, effort * effort))
+}
+
+test "a typed question that gives up gets any decimal that's been proved" (
+  distance: Amount,
+  unit: Amount,
+  places: ModelPlaces,
+  effort: LittleEffort,
+) with scenarios {
+  with_tool(() => {
+    for options in ["-n 40", "-w '(pi - pi) m'", "-w 0.000000000001%"] {
+      check_decimal(distance, unit, options, places, effort * effort)
+    }
+  })
 }
 
 // Eightieths put many answers exactly on a half.
