@@ -1,10 +1,7 @@
 # Notes
 
 ## Open questions
-- What should follow the ending if irrational inputs put the answer exactly half way between two
-  decimals, as for 2.5 pizza crusts in pizza crusts with `-n 1 -d 0`? No amount of reading shows
-  which way that rounds. A guess could break rule 11, so in place of the decimal the command reports
-  the interval that it has proved, and exits with 3.
+None.
 
 ## Rules that must always hold
 1. A term that I've been shown is never taken back: it's a term of the true answer.
@@ -18,7 +15,8 @@
 9. Whatever the margin, the command never hangs, and an interval that it reports holds the true
    answer.
 10. If my distance, unit and margin are all rational, the command never gives up.
-11. The decimal that I'm shown is the true answer, correctly rounded, down to its last digit.
+11. The decimal that I'm shown is the true answer, correctly rounded, down to its last digit, even
+    after the command has given up.
 12. Asking for decimals never changes a term, a fraction or a verdict that I'm shown.
 13. A length that's written like `1,500 m` or `5 ft-7 in` is never answered, wherever I write it.
 
@@ -55,6 +53,9 @@
   within 1 m. Nor does a fraction that's exactly on the limit, even if it's 0 and the margin is 100%.
 - If the first term's fraction can't be told from the limit, the command gives up even if the verdict
   is certain, as for 2.7 pizza crusts within 0.7 of one.
-- Effort starts again for the decimal, and with each term that it finds. If a term is stuck, effort
-  is given again each time that it narrows the answer tenfold, and for the last time once the answer
-  is known to within one of the last place. So more places seldom need more `--effort`.
+- Effort starts again for the decimal, whatever the ending, and with each term that it finds. If a
+  term is stuck, effort is given again each time that it narrows the answer tenfold, and for the last
+  time once the answer is known to within one of the last place. So more places seldom need more
+  `--effort`.
+- A decimal that irrational inputs put exactly on a half never settles. After an ending that would
+  exit with 0, the proved interval takes its place, and the exit code is 3.

@@ -77,9 +77,13 @@ denominator, and needn't be any term's fraction. Of several whole numbers it's t
 lower of two that tie. It can be certain when a term isn't, as for 2 pizza crusts in pizza crusts.
 
 The decimal isn't the last fraction or the verdict, so `--terms` and `--within` don't change its
-digits. A half rounds away from zero, and a decimal that's all zeros has no minus sign. There's none
-after an ending that gives up. If the rounding itself won't settle, as for 2.5 pizza crusts in pizza
-crusts with `-n 1 -d 0`, you get the interval that's been proved in its place, and the exit code is 3.
+digits. A half rounds away from zero, and a decimal that's all zeros has no minus sign. If the
+rounding itself won't settle, as for 2.5 pizza crusts in pizza crusts with `-n 1 -d 0`, you get the
+interval that's been proved in its place, and the exit code is 3.
+
+The decimal also follows an ending that gives up with an interval, as for a toast diagonal in bathtub
+diagonals. If it won't settle either, or the ending has no bounds, nothing is added. In each case the
+exit code is still 3.
 
 It exits with 0 for an answer, 1 for a bad expression or margin, 2 for a bad option, 3 if something
 didn't settle, 4 if the output couldn't be written, and 141 if its reader went away.

@@ -148,25 +148,27 @@ fn run(options: Options) -> Exit {
   io.write_stdout(style.opening())
   ending = unfold(edit expansion, edit judge, options, style)
   io.write_stdout(style.closing(ending, expansion))
-  if ending is :unsettled(_) | :undecided(_, _) { return :unsettled }
+  if ending is :unsettled(none) | :undecided(_, none) { return :unsettled }
 
-  places = options.decimals else return :answered
+  exit: Exit = if ending is :unsettled(_) | :undecided(_, _) { :unsettled } else { :answered }
+  places = options.decimals else return exit
   var answer = Estimate(expansion)
-  print_decimal(edit answer, places, options.effort, style)
+  if print_decimal(edit answer, places, options.effort, style) { return exit }
+
+  // An ending that gave up has reported an interval already.
+  if exit is :answered { io.write_stdout(style.unrounded(answer)) }
+  :unsettled
 }
 
-// It comes after the ending, so nothing that it reads can change a term or a verdict.
-fn print_decimal(edit answer: Estimate, places: Places, effort: u32, style: Style) -> Exit {
+// Returns false if the decimal won't settle. It comes after the ending, so nothing that it reads
+// can change a term or a verdict.
+fn print_decimal(edit answer: Estimate, places: Places, effort: u32, style: Style) -> Bool {
   claim identical(answer.expansion.question, old answer.expansion.question)
   claim before Style.decimal_line(_, shown, _) { shown.places == places }
 
-  rounded = rounding.round(edit answer, places, effort) else {
-    io.write_stdout(style.unrounded(answer))
-    return :unsettled
-  }
-
+  rounded = rounding.round(edit answer, places, effort) else return false
   io.write_stdout(style.decimal_line(rounded, proof_only(answer.expansion)))
-  :answered
+  true
 }
 
 fn complain(exit: Exit, message: Str) -> Exit {
