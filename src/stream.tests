@@ -121,3 +121,15 @@ test "no term takes more than 100 reads, however long it is" {
   expect product.next_term(edit efforts) == integer.power_of_ten(2000)
   expect efforts[0].reads_left == 1000 - 2 * 100
 }
+
+// A read takes time in proportion to the length of the corners, and a term is worth about a digit.
+test "a part with pi grows by less than two digits for each term that it gives" {
+  (operator, pi) = (each(Operator.all), Stream.source(:pi(0)))
+  part = each(pi.combine(operator, over(3, 7)), root(2).combine(operator, pi))
+  var whole = Operation(part, :divide, over(1, 1))
+  var efforts = List.filled(whole.endless_sources(), Effort { reads_left: 10_000 })
+  for _ in 0..600 { _ = whole.next_term(edit efforts) }
+
+  :operation(inner) = whole.left.stream else panic("it was built as one")
+  expect inner.corners.both.numerator.digit_count() < 2 * 600
+}
