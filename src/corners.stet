@@ -237,6 +237,26 @@ pub fn Corners.normalize_signs(edit self) {
   }
 }
 
+// Returns the greatest factor of `multiple` that divides both parts of every corner.
+pub fn Corners.common_factor(self, take multiple: Integer) -> Integer {
+  var factor = multiple
+  for corner in [@neither, @left, @right, @both] {
+    factor = factor.gcd(corner.numerator).gcd(corner.denominator)
+  }
+
+  factor
+}
+
+pub fn Corners.cancel(edit self, factor: Integer) {
+  require factor.is_positive()
+  claim every x: Ratio, y: Ratio { @at(x, y).scaled(factor.value()) == (old self).at(x, y) }
+  claim every side: Side {
+    if (old self).ignores(side) { @ignores(side) }
+  }
+
+  self = @map(corner => corner.without_factor(factor))
+}
+
 // Gives out a piece, so that the function is now what's left after it.
 pub fn Corners.emit(edit self, piece: Piece) {
   claim every x: Ratio, y: Ratio {

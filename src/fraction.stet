@@ -30,6 +30,16 @@ pub fn Fraction.combine(self, operator: Operator, other: Fraction) -> Fraction {
 
 pub fn Fraction.negated(self) -> Fraction { Fraction(@numerator.negated(), @denominator) }
 
+// Panics unless the factor divides both parts.
+pub fn Fraction.without_factor(self, factor: Integer) -> Fraction {
+  claim result.value().scaled(factor.value()) == @value()
+
+  (numerator, left_above) = @numerator.floor_divide(factor)
+  (denominator, left_below) = @denominator.floor_divide(factor)
+  if not (left_above.is_zero() and left_below.is_zero()) { panic("it isn't a common factor") }
+  Fraction(numerator, denominator)
+}
+
 pub fn Fraction.is_below(self, other: Fraction) -> Bool {
   require @denominator.is_positive(), other.denominator.is_positive()
 

@@ -135,10 +135,23 @@ pub fn Integer.floor_divide(self, divisor: Integer) -> (Integer, Integer) {
   claim result.0.value() * divisor.value() + result.1.value() == @value()
   claim 0 <= result.1.value() < divisor.value()
 
-  (whole, left) = @magnitude.divide(divisor.magnitude)
+  (whole, left) = (copy @magnitude).divide(divisor.magnitude)
   (quotient, remainder) = (signed(@is_negative, whole), signed(@is_negative, left))
   if remainder.is_negative { return (quotient.minus(one), remainder.plus(divisor)) }
   (quotient, remainder)
+}
+
+// The greatest common divisor, by Euclid's algorithm.
+pub fn Integer.gcd(take self, other: Integer) -> Integer {
+  require @is_positive()
+
+  var divisor = self, remainder = other.floor_divide(divisor).1
+  while not remainder.is_zero() {
+    divisor = divisor.floor_divide(remainder).1
+    swap(edit divisor, edit remainder)
+  }
+
+  divisor
 }
 
 // Rounds down.

@@ -10,6 +10,7 @@ fn check_arithmetic(a: Int, b: Int, c: Int) {
   if b > 0 {
     (quotient, remainder) = x.floor_divide(y)
     expect "{quotient} {remainder}" == "{i128(a).floor_div(b)} {i128(a).floor_mod(b)}"
+    expect y.gcd(x) == Integer(b.gcd(a % b))
   }
 }
 

@@ -4,7 +4,7 @@ part proofs/stream
 import ./corners { Corners, Side, at_keeps_same, corners_fix_tail }
 import ./fraction { Operator }
 import ./guess { Guess }
-import ./integer { Integer }
+import ./integer { Integer, one }
 import ./piece { Piece }
 import ./ratio {
   Ratio, ratio, same_is_transitive, same_keeps_tail, scaling_keeps_same, weighing_keeps_same,
@@ -13,7 +13,13 @@ import ./source { Irrational, Source }
 
 pub type Stream = source(Source) | operation(Box<Operation>)
 
-pub type Operation { corners: Corners, left: Input, right: Input, last_read: Side = :right }
+pub type Operation {
+  corners: Corners,
+  left: Input,
+  right: Input,
+  last_read: Side = :right,
+  widths: Integer = one,  // the product of the widths that were read since the last canceling
+}
   claim every guess: Guess {
     if admits(@left, @right, guess) { view(@corners, @left, @right, guess).is_sound() }
   }
@@ -231,8 +237,8 @@ fn Operation.next_piece(edit self, edit efforts: [Effort], only_terms: Bool) -> 
     }
   }
 
-  if not @left.has_begun { @read(:left, edit efforts) }
-  if not @right.has_begun { @read(:right, edit efforts) }
+  if not @left.has_begun { _ = @read(:left, edit efforts) }
+  if not @right.has_begun { _ = @read(:right, edit efforts) }
   loop {
     invariant @left.has_begun and @right.has_begun and not @has_ended()
     invariant every guess: Guess {
@@ -248,8 +254,24 @@ fn Operation.next_piece(edit self, edit efforts: [Effort], only_terms: Bool) -> 
       return piece
     }
 
-    @read(@side_to_read(), edit efforts)
+    taken = @read(@side_to_read(), edit efforts)
+
+    // The outermost corners are left as they are, since an interval is printed from them.
+    if not only_terms { @cancel_after(taken) }
   }
+}
+
+const digits_per_canceling = 300
+
+// Pi's pieces give the corners a common factor, which would soon be most of their length. What it
+// gains from some pieces divides the product of their widths, so it's cheap to find.
+fn Operation.cancel_after(edit self, piece: Piece) {
+  if piece.width == one { return }
+  @widths = @widths.times(piece.width)
+  if @widths.digit_count() < digits_per_canceling { return }
+
+  factor = @corners.common_factor(replace(edit @widths, one))
+  @corners.cancel(factor)
 }
 
 // sqrt(2) * sqrt(2) never learns whether its first term is 1 or 2. That mustn't hold up an
@@ -271,7 +293,7 @@ fn Operation.side_to_read(self) -> Side {
   @corners.vaguer_side() else if @last_read is :right { :left } else { :right }
 }
 
-fn Operation.read(edit self, side: Side, edit efforts: [Effort]) {
+fn Operation.read(edit self, side: Side, edit efforts: [Effort]) -> Piece {
   claim @irrationals() == (old self).irrationals()
   claim if fails :out_of_effort { @irrationals().size > 0 }
   claim if succeeds {
@@ -303,4 +325,5 @@ fn Operation.read(edit self, side: Side, edit efforts: [Effort]) {
   proof reading_keeps_value(old self, @corners, @left, @right, side, piece)
   if @corners.is_infinite() { fail Stop.division_by_zero }
   @last_read = side
+  piece
 }
