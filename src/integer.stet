@@ -121,12 +121,17 @@ pub fn Integer.plus_product(take self, long: Integer, short: Integer) -> Integer
   signed(is_negative, @magnitude.plus_product(long.magnitude, short.magnitude))
 }
 
-// It's quickest if `other` is the shorter.
 pub fn Integer.times(self, other: Integer) -> Integer {
   claim result.value() == @value() * other.value()
 
   if other == one { return self }
-  signed(@is_negative != other.is_negative, natural.zero.plus_product(@magnitude, other.magnitude))
+  product = if @magnitude.is_below(other.magnitude) {
+    natural.zero.plus_product(other.magnitude, @magnitude)
+  } else {
+    natural.zero.plus_product(@magnitude, other.magnitude)
+  }
+
+  signed(@is_negative != other.is_negative, product)
 }
 
 // Returns the quotient, rounded down, and the remainder, which is never negative.
