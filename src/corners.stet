@@ -72,8 +72,17 @@ pub fn Corners.new(operator: Operator) -> Corners {
   }
 }
 
+// Once an input has ended, two corners are copies of the other two, and needn't be worked out.
+fn Corners.repeat_along(self, side: Side) -> Bool {
+  match side {
+    :left => @left == @neither and @both == @right
+    :right => @right == @neither and @both == @left
+  }
+}
+
 fn Corners.all(self, holds: fn(Fraction) -> Bool) -> Bool {
-  holds(@neither) and holds(@left) and holds(@right) and holds(@both)
+  if not (holds(@neither) and holds(@both)) { return false }
+  @repeat_along(:left) or @repeat_along(:right) or (holds(@left) and holds(@right))
 }
 
 pub fn Corners.is_bounded(self) -> Bool { @all(corner => corner.denominator.is_positive()) }
@@ -169,6 +178,14 @@ pub fn Corners.absorb(edit self, side: Side, piece: Piece) {
   }
 
   match side {
+    :left if @repeat_along(:right) => {
+      move_ends(edit @neither, edit @left, piece)
+      (@right, @both) = (@neither, @left)
+    }
+    :right if @repeat_along(:left) => {
+      move_ends(edit @neither, edit @right, piece)
+      (@left, @both) = (@neither, @right)
+    }
     :left => {
       move_ends(edit @neither, edit @left, piece)
       move_ends(edit @right, edit @both, piece)
@@ -277,10 +294,8 @@ pub fn Corners.emit(edit self, piece: Piece) {
 }
 
 pub fn Corners.map(self, change: fn(Fraction) -> Fraction) -> Corners {
-  Corners {
-    neither: change(@neither),
-    left: change(@left),
-    right: change(@right),
-    both: change(@both),
-  }
+  (neither, both) = (change(@neither), change(@both))
+  if @repeat_along(:left) { return Corners { neither, left: neither, right: both, both } }
+  if @repeat_along(:right) { return Corners { neither, left: both, right: neither, both } }
+  Corners { neither, left: change(@left), right: change(@right), both }
 }
