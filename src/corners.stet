@@ -13,6 +13,7 @@ import ./fraction { Fraction, Operator, infinity }
 import ./integer { Integer, one }
 import ./piece { Piece }
 import ./ratio { Ratio, ratio, same_is_transitive, weighing_keeps_same }
+import ./sketch { Sketch }
 
 pub type Side = left | right
 
@@ -99,7 +100,7 @@ pub fn Corners.certain_term(self) -> Integer? {
 
   claim if result is some(term) { @are_in(term.value(), 1, 1) }
 
-  if not @is_bounded() { return none }
+  if not @is_bounded() or @sketch().surely_spans_a_whole_number() { return none }
 
   term = @neither.floor()
   if not @are_within(Piece.term(term)) { return none }
@@ -119,7 +120,7 @@ pub fn Corners.nearby_whole(self) -> Integer? {
 
   claim if result is some(whole) { @are_in(whole.value() * 1_000_000 - 1, 2, 1_000_000) }
 
-  if not @is_bounded() { return none }
+  if not @is_bounded() or @sketch().is_surely_wider_than(2e-6) { return none }
 
   nearest = @neither.round()
   if not @are_within(Piece.around(nearest)) { return none }
@@ -131,23 +132,36 @@ spec fn millionths(whole: Int, extra: Int) -> Ratio { ratio(whole * 1_000_000 + 
 
 fn Corners.are_within(self, piece: Piece) -> Bool { @all(corner => piece.contains(corner)) }
 
-// Returns the input that spreads the corners further apart, if they're bounded. This only chooses
-// what to read, so an estimate will do. Measuring from a whole number that's close by stops the
-// floats from cancelling when the corners crowd around it.
-pub fn Corners.vaguer_side(self) -> Side? {
-  if not @is_bounded() { return none }
+// Roughly the corners divided by e^scale.
+fn Corners.sketch(self, scale: F64 = 0.0) -> Sketch {
+  Sketch {
+    neither: @neither.estimate(scale),
+    left: @left.estimate(scale),
+    right: @right.estimate(scale),
+    both: @both.estimate(scale),
+  }
+}
 
+// A slower sketch, of how far the corners are from a whole number that's close by. That stops the
+// floats from cancelling when the corners crowd around it.
+fn Corners.close_up(self) -> Sketch {
   origin = Fraction.whole(@neither.round())
   offsets = @map(corner => corner.combine(:subtract, origin))
   scale = max(
     max(offsets.neither.log_size(), offsets.left.log_size()),
     max(offsets.right.log_size(), offsets.both.log_size()),
   )
-  (neither, left) = (offsets.neither.estimate(scale), offsets.left.estimate(scale))
-  (right, both) = (offsets.right.estimate(scale), offsets.both.estimate(scale))
-  by_left = max((left - neither).abs(), (both - right).abs())
-  by_right = max((right - neither).abs(), (both - left).abs())
-  if by_left > by_right { :left } else { :right }
+  offsets.sketch(scale)
+}
+
+// Returns the input that spreads the corners further apart, if they're bounded. This only chooses
+// what to read, so an estimate will do.
+pub fn Corners.vaguer_side(self) -> Side? {
+  if not @is_bounded() { return none }
+
+  rough = @sketch()
+  lean = if rough.surely_leans() { rough.lean() } else { @close_up().lean() }
+  if lean > 0.0 { :left } else { :right }
 }
 
 // Returns the lowest corner and the highest.
