@@ -130,7 +130,11 @@ pub fn Corners.nearby_whole(self) -> Integer? {
 
 spec fn millionths(whole: Int, extra: Int) -> Ratio { ratio(whole * 1_000_000 + extra, 1_000_000) }
 
-fn Corners.are_within(self, piece: Piece) -> Bool { @all(corner => piece.contains(corner)) }
+fn Corners.are_within(self, piece: Piece) -> Bool {
+  claim result == @are_in(piece.low.value(), piece.width.value(), piece.scale.value())
+
+  @all(corner => piece.contains(corner))
+}
 
 // Roughly the corners divided by e^scale.
 fn Corners.sketch(self, scale: F64 = 0.0) -> Sketch {
@@ -286,6 +290,7 @@ pub fn Corners.cancel(edit self, factor: Integer) {
   }
 
   self = @map(corner => corner.without_factor(factor))
+  proof corners_fix_factor(old self, self, factor.value())
 }
 
 // Gives out a piece, so that the function is now what's left after it.

@@ -266,12 +266,17 @@ const digits_per_canceling = 300
 // Pi's pieces give the corners a common factor, which would soon be most of their length. What it
 // gains from some pieces divides the product of their widths, so it's cheap to find.
 fn Operation.cancel_after(edit self, piece: Piece) {
+  claim identical(@left, old @left), identical(@right, old @right)
+  claim @has_ended() == (old self).has_ended()
+  claim every guess: Guess { (old self).value(guess).is_same(@value(guess)) }
+
   if piece.width == one { return }
   @widths = @widths.times(piece.width)
   if @widths.digit_count() < digits_per_canceling { return }
 
   factor = @corners.common_factor(replace(edit @widths, one))
   @corners.cancel(factor)
+  proof canceling_keeps_value(old self, @corners, factor.value())
 }
 
 // sqrt(2) * sqrt(2) never learns whether its first term is 1 or 2. That mustn't hold up an

@@ -129,3 +129,30 @@ pub proof fn corners_fix_weighing(
   require after.both.value() == before.both.value().weigh(for_top, for_bottom)
   claim after.at(x, y) == before.at(x, y).weigh(for_top, for_bottom)
 }
+
+proof fn blend_keeps_factor(factor: Int, first: Ratio, second: Ratio, input: Ratio) {
+  claim blend(first, second, input).scaled(factor)
+    == blend(first.scaled(factor), second.scaled(factor), input)
+}
+
+proof fn corners_fix_factor(before: Corners, after: Corners, factor: Int) {
+  require factor > 0
+  require after.neither.value().scaled(factor) == before.neither.value()
+  require after.left.value().scaled(factor) == before.left.value()
+  require after.right.value().scaled(factor) == before.right.value()
+  require after.both.value().scaled(factor) == before.both.value()
+  claim every side: Side {
+    if before.ignores(side) { after.ignores(side) }
+  }
+
+  claim every x: Ratio, y: Ratio { after.at(x, y).scaled(factor) == before.at(x, y) } by {
+    blend_keeps_factor(factor, after.neither.value(), after.left.value(), x)
+    blend_keeps_factor(factor, after.right.value(), after.both.value(), x)
+    blend_keeps_factor(
+      factor,
+      blend(after.neither.value(), after.left.value(), x),
+      blend(after.right.value(), after.both.value(), x),
+      y,
+    )
+  }
+}

@@ -164,6 +164,16 @@ proof fn giving_keeps_value(start: Operation, corners: Corners, piece: Piece) {
   }
 }
 
+proof fn canceling_keeps_value(start: Operation, corners: Corners, factor: Int) {
+  require factor > 0
+  require every x: Ratio, y: Ratio { corners.at(x, y).scaled(factor) == start.corners.at(x, y) }
+  claim every guess: Guess {
+    start.value(guess).is_same(view(corners, start.left, start.right, guess).value())
+  } by {
+    scaling_keeps_same(view(corners, start.left, start.right, guess).value(), factor)
+  }
+}
+
 proof fn rests_give_value(operation: Operation) {
   claim every guess: Guess {
     (x, y) = operation.rests(guess)
