@@ -81,9 +81,11 @@ fn Corners.repeat_along(self, side: Side) -> Bool {
   }
 }
 
+fn Corners.repeat(self) -> Bool { @repeat_along(:left) or @repeat_along(:right) }
+
 fn Corners.all(self, holds: fn(Fraction) -> Bool) -> Bool {
   if not (holds(@neither) and holds(@both)) { return false }
-  @repeat_along(:left) or @repeat_along(:right) or (holds(@left) and holds(@right))
+  @repeat() or (holds(@left) and holds(@right))
 }
 
 pub fn Corners.is_bounded(self) -> Bool { @all(corner => corner.denominator.is_positive()) }
@@ -274,12 +276,8 @@ pub fn Corners.normalize_signs(edit self) {
 
 // Returns the greatest factor of `multiple` that divides both parts of every corner.
 pub fn Corners.common_factor(self, take multiple: Integer) -> Integer {
-  var factor = multiple
-  for corner in [@neither, @left, @right, @both] {
-    factor = factor.gcd(corner.numerator).gcd(corner.denominator)
-  }
-
-  factor
+  factor = @both.common_factor(@neither.common_factor(multiple))
+  if @repeat() { factor } else { @right.common_factor(@left.common_factor(factor)) }
 }
 
 pub fn Corners.cancel(edit self, factor: Integer) {

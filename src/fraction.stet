@@ -30,6 +30,11 @@ pub fn Fraction.combine(self, operator: Operator, other: Fraction) -> Fraction {
 
 pub fn Fraction.negated(self) -> Fraction { Fraction(@numerator.negated(), @denominator) }
 
+// Returns the greatest factor of `multiple` that divides both parts.
+pub fn Fraction.common_factor(self, take multiple: Integer) -> Integer {
+  multiple.gcd(@numerator).gcd(@denominator)
+}
+
 // Panics unless the factor divides both parts.
 pub fn Fraction.without_factor(self, factor: Integer) -> Fraction {
   claim result.value().scaled(factor.value()) == @value()
