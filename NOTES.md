@@ -9,7 +9,10 @@ None.
 3. Each fraction is closer than the one before, and on the other side of the true answer.
 4. The command never hangs on a term. If it gives up, the true answer is in the interval it reports.
 5. No number overflows or is rounded, however long it gets.
-6. I see the first term at once, and a few thousand within seconds.
+6. I see the first term at once, and a few thousand within seconds, unless they're all large. Then
+   the time goes as the square of the last fraction's length, and pi is slowest: 3,000 terms of
+   `diagonal(N, 1) pizza crusts` in pizza crusts take 8 s if N is 12000, and 50 s if it's a billion.
+   It's a few times longer if my distance or unit is a bare `pi`.
 7. The verdict really is within my margin, and no fraction with a smaller denominator is.
 8. A margin never changes a term that I'm shown, only where the terms stop.
 9. Whatever the margin, the command never hangs, and an interval that it reports holds the true

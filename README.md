@@ -88,13 +88,24 @@ exit code is still 3.
 It exits with 0 for an answer, 1 for a bad expression or margin, 2 for a bad option, 3 if something
 didn't settle, 4 if the output couldn't be written, and 141 if its reader went away.
 
-5,000 terms take from 0.05 s, with one square root, to a few seconds, with two of them and pi.
+5,000 terms take from 0.05 s, with one square root, to about a second, with two of them and pi.
 Giving up takes about 0.1 s for each pi that uses up its effort. The time goes as the square of a
 number's length, so one with 10,000 digits can hold up the first term for seconds, and one with
 100,000 for many minutes. A margin with 2,000 zeros after the point takes about a second to meet,
-and that time goes as the cube of the number of zeros. 12 km in pizza crusts takes about 2 s to
-5,000 places, and 13 s to 10,000. A decimal that has to get past a term with 2,000 digits, in a
-question with pi, can take a minute.
+and that time goes as the cube of the number of zeros. 12 km in pizza crusts takes under a second
+to 5,000 places, and 5 s to 10,000. A decimal that has to get past a term with 2,000 digits, in a
+question with pi, can take a minute. So does `pi pi -d 10000`, whose first term never settles.
+
+Thousands of terms take longer if they're all large, above all in a question with pi. The time goes
+roughly as the square of the last fraction's length. It's also a few times longer if the distance
+or the unit is a bare `pi`.
+
+| Distance | Unit | Each term after the first | 3,000 terms take |
+|-|-|-|-|
+| `diagonal(12000, 1) m` | `m` | 24000 | 0.3 s |
+| `diagonal(12000, 1) pizza crusts` | `pizza crusts` | 24000 | 8 s |
+| `pi * diagonal(12000, 1)` | `pi` | 24000 | 35 s |
+| `diagonal(1000000000, 1) pizza crusts` | `pizza crusts` | 2000000000 | 50 s |
 
 ## How sure is it?
 The proofs cover the arithmetic, for numbers of any size, and the text that `--plain` prints. They
@@ -136,6 +147,7 @@ ordinary mathematics, and isn't checked. Pi is taken to be 4/(1 + 1/(3 + 4/(5 + 
   the order of operations, dimensions, and what's inside `sqrt` and `diagonal`. Random typed
   questions, with pi, roots and units, are run through the command and compared with a separate
   model (src/typing.tests, src/model.tests).
+- That a comma like `1,500` and a dash like `5 ft-7 in` are refused, and that others aren't.
 - Each unit's length, against that model's own table.
 - That pi's continued fraction is pi, against Machin's formula.
 - That the command finishes: it comes to the end of a rational answer, settles the terms that it
@@ -152,7 +164,8 @@ ordinary mathematics, and isn't checked. Pi is taken to be 4/(1 + 1/(3 + 4/(5 + 
 - The exit codes, and that the lines reach the output.
 - Speed. Runs of 3,000 terms, margins with 2,000 zeros, decimals with 10,000 places, and the longest
   and deepest questions, are checked against Python's integers under a time limit
-  (test/reference.py).
+  (test/reference.py). So are thousands of large terms with pi (test/speed.py).
 
-**Checked as it runs:** the `require` and `where` lines, such as that a denominator is positive. If
-one failed, the command would stop with a panic.
+**Checked as it runs:** the `require` and `where` lines, such as that a denominator is positive, and
+that a common factor leaves no remainder when it's canceled. If one failed, the command would stop
+with a panic.
