@@ -100,7 +100,7 @@ check_terms("+".join(["1km"] * 30000), "giraffes", 30_000_000 / Fraction("5.5"))
 # The tallest tree that fits in an argument: nested to the limit, with a long sum at every level.
 tallest = "mi"
 for _ in range(199):
-    tallest = "(" + tallest + "*1" * 127 + "/1" + "+0m" * 127 + "-0m)"
+    tallest = "(" + tallest + "*1" * 127 + "/1" + "+0m" * 127 + " -0m)"
 check_terms(tallest, "giraffes", Fraction("1609.344") / Fraction("5.5"))
 
 check_unsettled("bathtub diagonal", "bathtub diagonal", 1)
