@@ -39,8 +39,9 @@ None.
   to 100 reads. Rational inputs take none.
 - A question may need more than the default effort if its answer, or any part of it, is irrational
   and has a term of many hundreds of digits, as `sqrt(2)` does once it's divided by 10^2000. So may
-  a root or pi that's hundreds of operations deep, since each of them reads ahead. Until both the
-  distance and the unit are roughly known, there's no interval to report.
+  a root or pi that's about 90 or more operations deep, since each of them reads ahead. In units of
+  `sqrt(2)`, it takes 90 levels of `(... + 1)` around `(sqrt(3)/sqrt(3))`, or 121 around `(pi-pi)`.
+  Until both the distance and the unit are roughly known, there's no interval to report.
 - The fractions for terms are in lowest terms. An interval's ends may not be.
 - An expression can be nested 200 deep, which protects the stack. A unit is one level, whatever its
   definition. An expression's length has no limit.

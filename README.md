@@ -88,6 +88,13 @@ exit code is still 3.
 It exits with 0 for an answer, 1 for a bad expression or margin, 2 for a bad option, 3 if something
 didn't settle, 4 if the output couldn't be written, and 141 if its reader went away.
 
+These easy questions can need more than the default effort. `-e 3000` gets each its first term.
+- One that's nested about 90 deep or more, around irrational parts that cancel. The depth depends on
+  them. In units of `sqrt(2)`, `(sqrt(3)/sqrt(3))` gets no bounds inside 90 levels of `(... + 1)`,
+  and `(pi-pi)` gets none inside 121.
+- One with a tiny irrational part, like pi / 10^1000. With that power written out,
+  `12 km + pi m / 10^1000` gets no bounds.
+
 5,000 terms take from 0.05 s, with one square root, to about a second, with two of them and pi.
 Giving up takes about 0.1 s for each pi that uses up its effort. The time goes as the square of a
 number's length, so one with 10,000 digits can hold up the first term for seconds, and one with

@@ -139,3 +139,15 @@ half = "1.3" + "7" * 799 + "5"
 *_, last = run("--plain", "-n", "1", "-d", "800", f"{half} * pi", "pi", exit_code=3)
 word, low, high = last.split()
 assert word == "between" and Fraction(low) < Fraction(half) < Fraction(high)
+
+# README.md gives the depths from which the default effort isn't enough, and a tiny part.
+for core, depth, term in [("(pi-pi)", 121, 85), ("(sqrt(3)/sqrt(3))", 90, 64)]:
+    shallower = "(" * (depth - 1) + core + " + 1)" * (depth - 1)
+    question = ["--plain", f"({shallower} + 1)", "sqrt(2)"]
+    assert run("--plain", shallower, "sqrt(2)")[-1] == "more"
+    assert run(*question, exit_code=3) == ["unbounded"]
+    assert run("-e", "3000", *question)[0] == f"{term} {term}/1"
+
+question = ["--plain", "-n", "1", f"12 km + pi m / {10**1000}"]
+assert run(*question, exit_code=3) == ["unbounded"]
+assert run("-e", "3000", *question) == ["2181 2181/1", "more"]
