@@ -97,10 +97,7 @@ fn exact_value(take amount: Stream) -> Fraction {
   }
 
   var expansion = Expansion(amount, Quantity.whole(1).amount)
-  spec question = expansion.question
   while not expansion.is_exact() {
-    invariant identical(expansion.question, question)
-
     _ = expansion.next_term(effort: 0) catch stop {
       match stop {
         :out_of_effort => fail Mistake.root_of_irrational

@@ -240,7 +240,6 @@ fn Operation.next_piece(edit self, edit efforts: [Effort], only_terms: Bool) -> 
   if not @left.has_begun { _ = @read(:left, edit efforts) }
   if not @right.has_begun { _ = @read(:right, edit efforts) }
   loop {
-    invariant @left.has_begun and @right.has_begun and not @has_ended()
     invariant every guess: Guess {
       if @admits(guess) {
         (old self).admits(guess) and (old self).value(guess).is_same(@value(guess))

@@ -29,11 +29,6 @@ proof fn stopping_stays_on_track(start: Expansion, quotient: Operation, is_by_ze
       is_on_track(start.answer(guess), start.convergents, quotient.state(guess))
         and if is_by_zero { start.answer(guess).bottom == 0 }
     }
-  } by {
-    same_keeps_tail(
-      start.answer(guess).after_terms(start.convergents.term_count),
-      quotient.value(guess),
-    )
   }
 }
 
