@@ -1,7 +1,5 @@
 // A sketch may save work, but mustn't change a decision.
 
-import arrays
-
 type Step = Int where -3 <= it <= 3
 
 // Floats lose the first of these beside 1, and can't hold the last.
@@ -20,12 +18,12 @@ data Crowd { whole: Step, size: Exponent, closeness: Exponent, steps: [(Step, u3
 fn Crowd.corners(self) -> Corners {
   center = Fraction.whole(Integer(@whole).times(integer.power_of_ten(@size.value)))
   parts = integer.power_of_ten(@closeness.value).times(Integer(2))
-  [neither, left, right, both] = arrays.map(@steps, ((step, factor)) => {
+  found = @steps.map(((step, factor)) => {
     common = Integer(factor).plus(one)
     center.combine(:add, Fraction(Integer(step).times(common), parts.times(common)))
   })
 
-  Corners { neither, left, right, both }
+  Corners { neither: found[0], left: found[1], right: found[2], both: found[3] }
 }
 
 test "a term or a nearby whole number is found whenever the corners show one" (crowd: Crowd) {
@@ -38,7 +36,7 @@ test "a term or a nearby whole number is found whenever the corners show one" (c
 }
 
 test "the vaguer side is found however the corners crowd" (crowd: Crowd) {
-  [neither, left, right, both] = arrays.map(crowd.steps, step => step.0)
+  [(neither, _), (left, _), (right, _), (both, _)] = crowd.steps
   by_left = max((left - neither).abs(), (both - right).abs())
   by_right = max((right - neither).abs(), (both - left).abs())
   if by_left > by_right { expect crowd.corners().vaguer_side() == :left }
