@@ -895,3 +895,118 @@ test "a question that's all rational gets its decimal with no effort" with scena
     }
   })
 }
+
+test "an endless answer gets a different remark for each of its 12 terms" with scenarios {
+  with_tool(() => {
+    expect run_command("'golden banana' bananas") == printed([
+      "How many bananas is golden banana?",
+      "",
+      "  1. [1]               Roughly speaking, more than 1",
+      "  2. [1]                           Well, less than 2",
+      "  3. [1]                 Well, actually, more than 1 1/2",
+      "  4. [1]                     To be fair, less than 1 2/3",
+      "  5. [1]              Strictly speaking, more than 1 3/5",
+      "  6. [1]          If we're being honest, less than 1 5/8",
+      "  7. [1]          I hate to quibble, but more than 1 8/13",
+      "  8. [1]         For insurance purposes, less than 1 13/21",
+      "  9. [1]           Per my last fraction, more than 1 21/34",
+      " 10. [1]           Please sit back down: less than 1 34/55",
+      " 11. [1]             The door is locked: more than 1 55/89",
+      " 12. [1]      As the zoo's lawyers know, less than 1 89/144",
+      "",
+      "Call it 1 89/144 bananas, if you must. I could go on (--terms).",
+    ])
+  })
+}
+
+test "a unit's name may be in any case, and have an underscore" with scenarios {
+  with_tool(() => {
+    expect run_command("--plain '1/2 KM / (2 Blue_Whales) * 3 metres' Mm") == printed([
+      "25083 25083/1",
+      "1 25084/1",
+      "1 50167/2",
+      "1 75251/3",
+      "1 125418/5",
+      "2 326087/13",
+      "1 451505/18",
+      "2 1229097/49",
+      "1 1680602/67",
+      "1 2909699/116",
+      "2 7500000/299",
+      "exact",
+    ])
+  })
+}
+
+test "an area is measured in another area" with scenarios {
+  with_tool(() => {
+    expect run_command("-- '-2 km * 3 km' 'corgi * giraffe'") == printed([
+      "How many times (corgi * giraffe) is -2 km * 3 km?",
+      "",
+      "  1. [-1759531]          Roughly speaking, more than -1759531",
+      "  2. [4]                           Well, less than -1759530 3/4",
+      "  3. [1]                 Well, actually, more than -1759530 4/5",
+      "  4. [4]                     To be fair, less than -1759530 19/24",
+      "  5. [14]             Strictly speaking, exactly -1759530 270/341",
+      "",
+      "It is exactly -1759530 270/341 times (corgi * giraffe). I have, regrettably, nothing to add.",
+    ])
+  })
+}
+
+test "an exact interval and a decimal follow a margin that can't be told from zero" with scenarios {
+  with_tool(() => {
+    expect run_command("-w '(pi - pi) m' -d 2 '12 km'") == printed(
+      [
+        "How many giraffes is 12 km?",
+        "",
+        "  1. [2181]            Roughly speaking, more than 2181",
+        "",
+        "Whether the margin is more than zero refuses to settle, and I have run out of --effort.",
+        "I can prove that it's exactly 2181 9/11 giraffes.",
+        "Rounded, if you insist, the true answer is 2181.82 giraffes.",
+      ],
+      exit_code: 3,
+    )
+  })
+}
+
+test "a decimal on a half is narrowed as far as the default effort goes" with scenarios {
+  with_tool(() => {
+    expect run_command("-n 1 -d 0 '2.5 pizza crusts' 'pizza crusts'") == printed(
+      [
+        "How many pizza crusts is 2.5 pizza crusts?",
+        "",
+        "  1. [2]               Roughly speaking, more than 2",
+        "",
+        "Call it 2 pizza crusts, if you must. I could go on (--terms).",
+        "The decimal refuses to settle, and I have run out of --effort.",
+        "I can prove that it's 2 1/2 pizza crusts, give or take 10^-1021. I won't speculate further.",
+      ],
+      exit_code: 3,
+    )
+  })
+}
+
+test "a term that's stuck on a half gets one interval, and no decimal" with scenarios {
+  with_tool(() => {
+    expect run_command("-d 2 'pizza crust' '8 pizza crusts'") == printed(
+      [
+        "How many times (8 pizza crusts) is pizza crust?",
+        "",
+        "  1. [0]               Roughly speaking, more than 0",
+        "",
+        "Term 2 refuses to settle, and I have run out of --effort.",
+        "I can prove that it's 1/8 times (8 pizza crusts), give or take 10^-765. I won't speculate further.",
+      ],
+      exit_code: 3,
+    )
+  })
+}
+
+test "a verdict with no term is followed by its decimal at the default effort" with scenarios {
+  with_tool(() => {
+    expect run_command("--plain -w '1 mm' -d 3 '2 pizza crusts' 'pizza crusts'")
+      == printed(["within 2/1", "decimal 2.000"])
+  })
+}

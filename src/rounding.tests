@@ -52,6 +52,11 @@ test "an answer whose term is stuck can have more places than one effort would g
   expect decimal_of("pi - pi", 300, effort) == "0." + "0".repeat(300)
 }
 
+test "a stuck term is given its effort again only if that's at least 5" {
+  expect decimal_of("sqrt(2) / sqrt(2)", 30, effort: 5) == "1." + "0".repeat(30)
+  expect decimal_of("sqrt(2) / sqrt(2)", 30, effort: 4) == "none"
+}
+
 test "an answer that's a hair from a half is rounded to its own side" {
   hair = "pi / 1{"0".repeat(50)}"
   expect decimal_of("0.125 + {hair}", 2) == "0.13" and decimal_of("0.125 - {hair}", 2) == "0.12"
