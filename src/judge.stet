@@ -20,7 +20,7 @@ pub type Judge { pub readonly answer: Estimate, reach: Reach, effort: u32 }
 type Reach =
   | share(Fraction)
   | quotient(amount: Estimate, unit: Estimate)
-  | unsettled  // The margin can't be told from zero.
+  | maybe_zero  // The margin can't be told from zero.
 
 // What wouldn't settle.
 pub type Doubt = margin | fraction | verdict
@@ -108,7 +108,7 @@ spec fn Reach.value(self, answer: Ratio, guess: Guess) -> Ratio? {
     :share(share) => answer.size().times(share.value())
     :quotient(amount, unit) =>
       amount.expansion.answer(guess.left()).over(unit.expansion.answer(guess.right()).size())
-    :unsettled => none
+    :maybe_zero => none
   }
 }
 
@@ -150,7 +150,7 @@ pub fn Judge.new(
       if check_positive(edit size, effort) {
         :quotient(size, Estimate(Expansion.of(unit.amount)))
       } else {
-        :unsettled
+        :maybe_zero
       }
     }
   }
@@ -244,7 +244,7 @@ fn Judge.decide<T: Owned>(edit self, doubt: Doubt, decision: fn(Bounds, Bounds) 
 
     if answer is some(x) and reach is some(r) and decision(x, r) is some(decided) { return decided }
     if not @narrow(answer, reach) {
-      fail if @reach is :unsettled { Doubt.margin } else { doubt }
+      fail if @reach is :maybe_zero { Doubt.margin } else { doubt }
     }
   }
 }
@@ -274,7 +274,7 @@ fn Reach.bounds(self, answer: Bounds?) -> Bounds? {
   match self {
     :share(share) => (try answer).size().times(share)
     :quotient(amount, unit) => (try amount.bounds()).over((try unit.bounds()).size())
-    :unsettled => none
+    :maybe_zero => none
   }
 }
 

@@ -46,7 +46,7 @@ const default_endless_terms = 12
 table Exit     | code: u8 {
   answered     | 0
   bad_question | 1
-  unsettled    | 3
+  gave_up      | 3
   output_lost  | 4
   pipe_closed  | 141
 }
@@ -88,7 +88,7 @@ fn unfold(edit expansion: Expansion, edit judge: Judge?, options: Options, style
             return ending
           }
 
-          return :unsettled(expansion.interval())
+          return :gave_up(:term, expansion.interval())
         }
         :division_by_zero => fail Mistake.division_by_zero
       }
@@ -109,7 +109,7 @@ fn ending_after(fraction: Fraction, edit judge: Judge) -> Ending? {
     if not judge.is_close_enough(fraction) { return none }
     Ending.verdict(judge.verdict())
   } catch doubt {
-    Ending.undecided(doubt, judge.answer.interval)
+    Ending.gave_up(:judgment(doubt), judge.answer.interval)
   }
 }
 
@@ -117,7 +117,7 @@ fn ending_after(fraction: Fraction, edit judge: Judge) -> Ending? {
 fn ending_without_term(edit judge: Judge) -> Ending? {
   Ending.verdict(judge.verdict()) catch doubt {
     if doubt is not :margin { return none }
-    Ending.undecided(doubt, judge.answer.interval)
+    Ending.gave_up(:judgment(doubt), judge.answer.interval)
   }
 }
 
@@ -148,16 +148,16 @@ fn run(options: Options) -> Exit {
   io.write_stdout(style.opening())
   ending = unfold(edit expansion, edit judge, options, style)
   io.write_stdout(style.closing(ending, expansion))
-  if ending is :unsettled(none) | :undecided(_, none) { return :unsettled }
+  if ending is :gave_up(_, none) { return :gave_up }
 
-  exit: Exit = if ending is :unsettled(_) | :undecided(_, _) { :unsettled } else { :answered }
+  exit: Exit = if ending is :gave_up(_, _) { :gave_up } else { :answered }
   places = options.decimals else return exit
   var answer = Estimate(expansion)
   if print_decimal(edit answer, places, options.effort, style) { return exit }
 
   // An ending that gave up has reported an interval already.
   if exit is :answered { io.write_stdout(style.unrounded(answer)) }
-  :unsettled
+  :gave_up
 }
 
 // Returns false if the decimal won't settle. It comes after the ending, so nothing that it reads

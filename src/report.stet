@@ -16,21 +16,19 @@ pub type Style = plain | pedantic(Question)
 // The expressions, as the user wrote them. The margin is empty if there's none.
 pub data Question { distance: Text, unit: Text, margin: Text = "" }
 
-pub type Ending =
-  | exact
-  | enough_terms
-  | unsettled(Interval?)  // The effort ran out on a term.
-  | verdict(Fraction)
-  | undecided(Doubt, Interval?)  // The effort ran out on judging.
+pub type Ending = exact | enough_terms | verdict(Fraction) | gave_up(Culprit, Interval?)
+
+// What the effort ran out on.
+pub type Culprit = term | judgment(Doubt)
 
 pub spec fn Ending.is_true_of(self, answer: Expansion) -> Bool {
   match self {
     :exact => answer.is_exact()
     :enough_terms => not answer.is_exact() and answer.convergents.term_count > 0
-    :unsettled(bounds) => not answer.is_exact()
+    :gave_up(:term, bounds) => not answer.is_exact()
       and not answer.is_finite()
       and if bounds is some(found) { answer.is_within(found) }
-    :verdict(_) | :undecided(_, _) => true  // See `is_upheld_by`.
+    :verdict(_) | :gave_up(:judgment(_), _) => true  // See `is_upheld_by`.
   }
 }
 
@@ -38,9 +36,9 @@ pub spec fn Ending.is_true_of(self, answer: Expansion) -> Bool {
 pub spec fn Ending.is_upheld_by(self, judge: Judge?) -> Bool {
   match self {
     :verdict(simplest) => judge is some(asked) and asked.has_verdict(simplest)
-    :undecided(_, bounds) => judge is some(asked)
+    :gave_up(:judgment(_), bounds) => judge is some(asked)
       and if bounds is some(found) { asked.answer.expansion.is_within(found) }
-    :exact | :enough_terms | :unsettled(_) => true
+    :exact | :enough_terms | :gave_up(:term, _) => true
   }
 }
 
@@ -71,13 +69,13 @@ pub fn Style.closing(self, ending: Ending, so_far: Expansion) -> Text {
       :exact => result == "exact\n"
       :enough_terms => result == "more\n"
       :verdict(simplest) => result == "within ".bytes + simplest.value().written() + "\n"
-      :unsettled(some(bounds)) | :undecided(_, some(bounds)) => result
+      :gave_up(_, some(bounds)) => result
         == "between ".bytes
           + bounds.low.value().written()
           + " "
           + bounds.high.value().written()
           + "\n"
-      :unsettled(none) | :undecided(_, none) => result == "unbounded\n"
+      :gave_up(_, none) => result == "unbounded\n"
     }
   }
 
@@ -96,7 +94,7 @@ fn plain_closing(ending: Ending) -> Text {
     :exact => "exact\n"
     :enough_terms => "more\n"
     :verdict(simplest) => "within {simplest}\n"
-    :unsettled(interval) | :undecided(_, interval) => plain_interval(interval)
+    :gave_up(_, interval) => plain_interval(interval)
   }
 }
 
@@ -176,11 +174,16 @@ fn Question.closing(self, ending: Ending, found: Convergents) -> List<Text> {
     :verdict(simplest) => [
       "Call it {@amount(simplest)}. That's within {@margin}, and nothing simpler is.",
     ]
-    :unsettled(interval) => @give_up("Term {found.term_count + 1}", interval)
-    :undecided(:margin, interval) => @give_up("Whether the margin is more than zero", interval)
-    :undecided(:fraction, interval) =>
-      @give_up("Whether the last fraction is within {@margin}", interval)
-    :undecided(:verdict, interval) => @give_up("The simplest fraction within {@margin}", interval)
+    :gave_up(culprit, interval) => @give_up(@name_culprit(culprit, found), interval)
+  }
+}
+
+fn Question.name_culprit(self, culprit: Culprit, found: Convergents) -> Text {
+  match culprit {
+    :term => "Term {found.term_count + 1}"
+    :judgment(:margin) => "Whether the margin is more than zero"
+    :judgment(:fraction) => "Whether the last fraction is within {@margin}"
+    :judgment(:verdict) => "The simplest fraction within {@margin}"
   }
 }
 
