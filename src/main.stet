@@ -122,7 +122,7 @@ fn ending_without_term(edit judge: Judge) -> Ending? {
 }
 
 fn run(options: Options) -> Exit {
-  claim before print_decimal(_, _, _, _) { Style.closing called }
+  claim before attempt_decimal(_, _, _) { Style.closing called }
 
   distance = options.distance else {
     io.write_stdout(report.catalogue())
@@ -148,27 +148,44 @@ fn run(options: Options) -> Exit {
   io.write_stdout(style.opening())
   ending = unfold(edit expansion, edit judge, options, style)
   io.write_stdout(style.closing(ending, expansion))
-  if ending is :gave_up(_, none) { return :gave_up }
-
-  exit: Exit = if ending is :gave_up(_, _) { :gave_up } else { :answered }
-  places = options.decimals else return exit
-  var answer = Estimate(expansion)
-  if print_decimal(edit answer, places, options.effort, style) { return exit }
-
-  // An ending that gave up has reported an interval already.
-  if exit is :answered { io.write_stdout(style.unrounded(answer)) }
-  :gave_up
+  follow_up(ending, expansion, options, style)
 }
 
-// Returns false if the decimal won't settle. It comes after the ending, so nothing that it reads
-// can change a term or a verdict.
-fn print_decimal(edit answer: Estimate, places: Places, effort: u32, style: Style) -> Bool {
-  claim identical(answer.expansion.question, old answer.expansion.question)
-  claim before Style.decimal_line(_, shown, _) { shown.places == places }
+// What follows each ending, and its exit code.
+fn follow_up(ending: Ending, take expansion: Expansion, options: Options, style: Style) -> Exit {
+  match ending {
+    :exact | :enough_terms | :verdict(_) => match attempt_decimal(expansion, options, style) {
+      :not_asked_for => :answered
+      :certain(line) => finish(:answered, line)
+      :stuck(answer) => finish(:gave_up, style.unrounded(answer))
+    }
+    :gave_up(_, some(_)) => match attempt_decimal(expansion, options, style) {
+      :certain(line) => finish(:gave_up, line)
+      :not_asked_for | :stuck(_) => :gave_up  // The ending has given an interval already.
+    }
+    :gave_up(_, none) => :gave_up
+  }
+}
 
-  rounded = rounding.round(edit answer, places, effort) else return false
-  io.write_stdout(style.decimal_line(rounded, proof_only(answer.expansion)))
-  true
+type DecimalAttempt = not_asked_for | certain(line: Text) | stuck(Estimate)
+
+// This comes after the ending, so nothing that it reads can change a term or a verdict.
+fn attempt_decimal(take expansion: Expansion, options: Options, style: Style) -> DecimalAttempt {
+  claim before Style.decimal_line(_, shown, shown_for) {
+    options.decimals == shown.places and identical(shown_for.question, (old expansion).question)
+  }
+
+  claim if result is :stuck(left) { identical(left.expansion.question, (old expansion).question) }
+
+  places = options.decimals else return :not_asked_for
+  var answer = Estimate(expansion)
+  rounded = rounding.round(edit answer, places, options.effort) else return :stuck(answer)
+  :certain(style.decimal_line(rounded, proof_only(answer.expansion)))
+}
+
+fn finish(exit: Exit, last_lines: Str) -> Exit {
+  io.write_stdout(last_lines)
+  exit
 }
 
 fn complain(exit: Exit, message: Str) -> Exit {
