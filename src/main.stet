@@ -132,14 +132,14 @@ fn run(options: Options) -> Exit {
   question = Question {
     distance: single_spaced(distance),
     unit: single_spaced(options.unit),
-    margin: single_spaced(options.within?.text() else ""),
+    margin: options.within.map(margin => single_spaced(margin.text())),
   }
 
   amount = read_line(question.distance, expression.parse)
   unit = read_line(question.unit, expression.parse)
   var expansion = amount.measured_in(unit), judge: Judge? = none
-  if options.within is not none {
-    margin = read_line(question.margin, expression.parse_margin)
+  if question.margin is some(typed) {
+    margin = read_line(typed, expression.parse_margin)
     judge = Judge(expansion, unit, margin, options.effort)
   }
 

@@ -13,8 +13,8 @@ import ./units { Unit }
 
 pub type Style = plain | pedantic(Question)
 
-// The expressions, as the user wrote them. The margin is empty if there's none.
-pub data Question { distance: Text, unit: Text, margin: Text = "" }
+// The expressions, as the user wrote them.
+pub data Question { distance: Text, unit: Text, margin: Text? = none }
 
 pub type Ending = exact | enough_terms | verdict(Fraction) | gave_up(Culprit, Interval?)
 
@@ -172,7 +172,7 @@ fn Question.closing(self, ending: Ending, found: Convergents) -> List<Text> {
     :exact => ["It is exactly {@amount(found.latest)}. I have, regrettably, nothing to add."]
     :enough_terms => ["Call it {@amount(found.latest)}, if you must. I could go on (--terms)."]
     :verdict(simplest) => [
-      "Call it {@amount(simplest)}. That's within {@margin}, and nothing simpler is.",
+      "Call it {@amount(simplest)}. That's within {@judged_margin()}, and nothing simpler is.",
     ]
     :gave_up(culprit, interval) => @give_up(@name_culprit(culprit, found), interval)
   }
@@ -182,9 +182,13 @@ fn Question.name_culprit(self, culprit: Culprit, found: Convergents) -> Text {
   match culprit {
     :term => "Term {found.term_count + 1}"
     :judgment(:margin) => "Whether the margin is more than zero"
-    :judgment(:fraction) => "Whether the last fraction is within {@margin}"
-    :judgment(:verdict) => "The simplest fraction within {@margin}"
+    :judgment(:fraction) => "Whether the last fraction is within {@judged_margin()}"
+    :judgment(:verdict) => "The simplest fraction within {@judged_margin()}"
   }
+}
+
+fn Question.judged_margin(self) -> Str {
+  @margin else panic("only a question with a margin is judged")
 }
 
 fn Question.give_up(self, culprit: Str, interval: Interval?) -> List<Text> {
