@@ -1,7 +1,5 @@
 // What's known so far of a number, which is read further only when a decision needs more.
-import ./bounds { Bounds }
 import ./expansion { Expansion, Interval }
-import ./guess { Guess }
 
 // It's read in rounds, so that an easy decision doesn't spend the whole effort on a number that's
 // stuck. `allowance` is how many terms the current decision's latest round could find.
@@ -22,14 +20,6 @@ pub fn Estimate.new(take expansion: Expansion) -> Estimate {
 
   if expansion.convergents.term_count == 0 { return Estimate { expansion } }
   Estimate { interval: expansion.bracket(), expansion }
-}
-
-pub fn Estimate.bounds(self) -> Bounds? {
-  claim every guess: Guess {
-    if result is some(known) and @expansion.admits(guess) { known.hold(@expansion.answer(guess)) }
-  }
-
-  @interval.map(known => Bounds { low: known.low, high: known.high })
 }
 
 // Effort starts again for each decision.

@@ -14,7 +14,7 @@ fn Estimate.narrow_fully(edit self, effort: u32) -> Int {
 }
 
 fn Estimate.ends(self) -> Text {
-  if @bounds() is some(known) { "{known.low} {known.high}" } else { "none" }
+  if @interval?.bounds is some(known) { "{known.low} {known.high}" } else { "none" }
 }
 
 test "a rational number becomes exact with no effort, a few terms at a time" {
@@ -44,7 +44,7 @@ test "a number whose first term is stuck has bounds after one round" {
 test "a tiny irrational number is seen to be positive, though its second term is huge" {
   var tiny = estimate_of("pi / 1{"0".repeat(2000)}")
   _ = tiny.narrow_fully(10)
-  expect tiny.bounds()?.is_positive() == true
+  expect tiny.interval?.bounds.is_positive() == true
 }
 
 test "a division by zero has no bounds, and is read no further" {

@@ -1,6 +1,7 @@
 // An answer as it unfolds: its terms, their fractions, and what's known if a term won't settle.
 part proofs/expansion
 
+import ./bounds { Bounds }
 import ./convergents { Convergents, fractions_close_in }
 import ./corners { Corners }
 import ./fraction { Fraction }
@@ -28,9 +29,9 @@ pub spec fn Expansion.admits(self, guess: Guess) -> Bool { @quotient.admits(gues
 // The answer to the question that was asked. Its denominator is 0 if the question divides by zero.
 pub spec fn Expansion.answer(self, guess: Guess) -> Ratio { @question.value(guess).upright() }
 
-// The answer is at least `low` and at most `high`. If the next term is stuck on the line between
-// two whole numbers, `suspect` is the fraction that would put it exactly there.
-pub data Interval { low: Fraction, high: Fraction, suspect: Fraction? }
+// What's proved of the answer. If the next term is stuck on the line between two whole numbers,
+// `suspect` is the fraction that would put it exactly there.
+pub data Interval { bounds: Bounds, suspect: Fraction? }
 
 // So a claim about every guess that's admitted is never empty.
 pub proof fn Expansion.admits_some_guess(self) {
@@ -48,8 +49,8 @@ pub spec fn Expansion.has_reached(self, term: Integer) -> Bool {
   }
 }
 
-pub spec fn Expansion.is_within(self, bounds: Interval) -> Bool {
-  (low, high) = (bounds.low.value(), bounds.high.value())
+pub spec fn Expansion.is_within(self, interval: Interval) -> Bool {
+  (low, high) = (interval.bounds.low.value(), interval.bounds.high.value())
   low.bottom > 0 and high.bottom > 0 and every guess: Guess {
     if @admits(guess) { @answer(guess).is_between(low, high) }
   }
@@ -175,7 +176,7 @@ pub fn Expansion.interval(self) -> Interval? {
   (low, high) = ends.extremes()
   proof ends_bound_answer(self, rest, ends, low.value(), high.value())
   suspect = rest.nearby_whole().map(whole => @convergents.followed_by(Fraction.whole(whole)))
-  Interval { low, high, suspect }
+  Interval { bounds: Bounds { low, high }, suspect }
 }
 
 // What the terms alone say of the answer.
@@ -187,7 +188,7 @@ pub fn Expansion.bracket(self) -> Interval {
   far = if @is_exact() { near } else { @convergents.followed_by(Fraction.whole(one)) }
   (low, high) = if @convergents.is_too_low() { (near, far) } else { (far, near) }
   proof terms_bound_answer(self, near.value(), far.value())
-  Interval { low, high, suspect: none }
+  Interval { bounds: Bounds { low, high }, suspect: none }
 }
 
 // After any term, the latest fraction is on the side of the answer that `is_too_low` says, unless

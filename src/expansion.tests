@@ -107,8 +107,8 @@ fn check_interval(expansion: Expansion, answer: Exact) {
     return
   }
 
-  expect answer.minus(exact_of(interval.low)).sign() >= 0
-  expect answer.minus(exact_of(interval.high)).sign() <= 0
+  expect answer.minus(exact_of(interval.bounds.low)).sign() >= 0
+  expect answer.minus(exact_of(interval.bounds.high)).sign() <= 0
 }
 
 const ample_effort = 300

@@ -163,7 +163,7 @@ fn check_positive(edit margin: Estimate, effort: u32) -> Bool {
   while margin.can_narrow(effort) {
     margin.narrow(effort)
     if margin.divides_by_zero { fail Mistake.division_by_zero }
-    known = margin.bounds() else continue
+    known = margin.interval?.bounds else continue
     if known.is_positive() { return true }
     if not known.high.numerator.is_positive() { fail Mistake.margin_not_positive }
   }
@@ -234,7 +234,7 @@ fn Judge.decide<T: Owned>(edit self, doubt: Doubt, decision: fn(Bounds, Bounds) 
   @answer.renew_effort()
   @reach.renew_effort()
   loop {
-    answer = @answer.bounds()
+    answer = copy @answer.interval?.bounds
     reach = @reach.bounds(answer)
     prove every guess: Guess {
       if @admits(guess) and answer is some(x) and reach is some(r) {
@@ -273,7 +273,7 @@ fn Reach.bounds(self, answer: Bounds?) -> Bounds? {
 
   match self {
     :share(share) => (try answer).size().times(share)
-    :quotient(amount, unit) => (try amount.bounds()).over((try unit.bounds()).size())
+    :quotient(amount, unit) => (try amount.interval).bounds.over((try unit.interval).bounds.size())
     :maybe_zero => none
   }
 }

@@ -1,6 +1,7 @@
 // What the command prints about an answer.
 part proofs/report
 
+import ./bounds { Bounds }
 import ./convergents { Convergents }
 import ./estimate { Estimate }
 import ./expansion { Expansion, Interval }
@@ -25,9 +26,9 @@ pub spec fn Ending.is_true_of(self, answer: Expansion) -> Bool {
   match self {
     :exact => answer.is_exact()
     :enough_terms => not answer.is_exact() and answer.convergents.term_count > 0
-    :gave_up(:term, bounds) => not answer.is_exact()
+    :gave_up(:term, interval) => not answer.is_exact()
       and not answer.is_finite()
-      and if bounds is some(found) { answer.is_within(found) }
+      and if interval is some(found) { answer.is_within(found) }
     :verdict(_) | :gave_up(:judgment(_), _) => true  // See `is_upheld_by`.
   }
 }
@@ -36,8 +37,8 @@ pub spec fn Ending.is_true_of(self, answer: Expansion) -> Bool {
 pub spec fn Ending.is_upheld_by(self, judge: Judge?) -> Bool {
   match self {
     :verdict(simplest) => judge is some(asked) and asked.has_verdict(simplest)
-    :gave_up(:judgment(_), bounds) => judge is some(asked)
-      and if bounds is some(found) { asked.answer.expansion.is_within(found) }
+    :gave_up(:judgment(_), interval) => judge is some(asked)
+      and if interval is some(found) { asked.answer.expansion.is_within(found) }
     :exact | :enough_terms | :gave_up(:term, _) => true
   }
 }
@@ -69,7 +70,7 @@ pub fn Style.closing(self, ending: Ending, so_far: Expansion) -> Text {
       :exact => result == "exact\n"
       :enough_terms => result == "more\n"
       :verdict(simplest) => result == "within ".bytes + simplest.value().written() + "\n"
-      :gave_up(_, some(bounds)) => result
+      :gave_up(_, some(Interval { bounds, .. })) => result
         == "between ".bytes
           + bounds.low.value().written()
           + " "
@@ -99,7 +100,7 @@ fn plain_closing(ending: Ending) -> Text {
 }
 
 fn plain_interval(interval: Interval?) -> Text {
-  if interval is some(known) { "between {known.low} {known.high}\n" } else { "unbounded\n" }
+  if interval?.bounds is some(known) { "between {known.low} {known.high}\n" } else { "unbounded\n" }
 }
 
 pub fn Style.decimal_line(self, rounded: Rounded, answer: ProofOnly<Expansion>) -> Text {
@@ -115,13 +116,13 @@ pub fn Style.decimal_line(self, rounded: Rounded, answer: ProofOnly<Expansion>) 
 
 // Takes the place of a decimal that the effort ran out on.
 pub fn Style.unrounded(self, answer: Estimate) -> Text {
-  claim if self is :plain and answer.interval is some(bounds) {
-    answer.expansion.is_within(bounds)
+  claim if self is :plain and answer.interval is some(known) {
+    answer.expansion.is_within(known)
       and result
         == "between ".bytes
-          + bounds.low.value().written()
+          + known.bounds.low.value().written()
           + " "
-          + bounds.high.value().written()
+          + known.bounds.high.value().written()
           + "\n"
   }
 
@@ -203,14 +204,13 @@ fn Question.give_up(self, culprit: Str, interval: Interval?) -> List<Text> {
 
 // An interval around a suspect can have ends with hundreds of digits, so it's rounded outward.
 fn Question.describe(self, interval: Interval) -> Text {
-  if interval.low == interval.high {
-    return "I can prove that it's exactly {@amount(interval.low)}."
-  }
+  Bounds { low, high } = interval.bounds
+  if low == high { return "I can prove that it's exactly {@amount(low)}." }
 
-  suspect = interval.suspect
-    else return "I can prove that it's between {mixed(interval.low)} and {@amount(interval.high)}."
+  suspect =
+    interval.suspect else return "I can prove that it's between {mixed(low)} and {@amount(high)}."
 
-  places = certain_places(suspect, interval.low, interval.high)
+  places = certain_places(suspect, low, high)
   "I can prove that it's {@amount(suspect)}, give or take 10^{-places}. I won't speculate further."
 }
 

@@ -17,19 +17,19 @@ test "a gap is rounded up to a power of ten, by no more than a hundredfold" (gap
 
 test "give or take covers the further end of the interval" {
   (below, above) = (each(2, 5, 8), each(2, 5, 8))
-  interval = Interval {
+  bounds = Bounds {
     low: over(3 * 10.pow(below) - 2, 10.pow(below)),
     high: over(3 * 10.pow(above) + 2, 10.pow(above)),
-    suspect: over(3, 1),
   }
 
+  interval = Interval { bounds, suspect: over(3, 1) }
   places = if below < above { below - 1 } else { above - 1 }
   expect Question { distance: "", unit: "m" }.describe(interval)
     == "I can prove that it's 3 meters, give or take 10^-{places}. I won't speculate further."
 }
 
 test "an interval with no suspect is given by its ends, lowest first" {
-  interval = Interval { low: over(-7, 2), high: over(1, 3), suspect: none }
+  interval = Interval { bounds: Bounds { low: over(-7, 2), high: over(1, 3) }, suspect: none }
   expect Question { distance: "", unit: "m" }.describe(interval)
     == "I can prove that it's between -3 1/2 and 1/3 meters."
 }

@@ -1,7 +1,7 @@
 // The answer as a decimal.
 import ./bounds { Bounds }
 import ./estimate { Estimate }
-import ./expansion { Expansion }
+import ./expansion { Expansion, Interval }
 import ./fraction { Fraction }
 import ./guess { Guess }
 import ./integer { Integer, power_of_ten }
@@ -68,8 +68,8 @@ pub fn round(edit answer: Estimate, places: Places, effort: u32) -> Rounded? {
   }
 
   loop {
-    known = answer.bounds()
-    if known is some(bounds) and certain_rounding(bounds, places) is some(rounded) {
+    known = copy answer.interval
+    if known is some(interval) and certain_rounding(interval.bounds, places) is some(rounded) {
       return rounded
     }
 
@@ -79,7 +79,7 @@ pub fn round(edit answer: Estimate, places: Places, effort: u32) -> Rounded? {
     answer.narrow(effort)
     if answer.expansion.convergents.term_count > terms_before {
       answer.renew_effort()
-    } else if not answer.can_narrow(effort) and is_closing_in(known, answer.bounds(), places) {
+    } else if not answer.can_narrow(effort) and is_closing_in(known, answer.interval, places) {
       answer.repeat_round()
     }
   }
@@ -97,14 +97,14 @@ fn certain_rounding(answer: Bounds, places: Places) -> Rounded? {
 
 // Whether a round gained a digit while there were places still to reach. That can happen only so
 // often, and it lets an answer whose term is stuck have more places than one effort would give.
-fn is_closing_in(before: Bounds?, after: Bounds?, places: Places) -> Bool {
+fn is_closing_in(before: Interval?, after: Interval?, places: Places) -> Bool {
   digits_after = digits_known(after else return false)
   digits_before = digits_known(before else return true)
   digits_before < F64(places) and digits_after >= digits_before + 1.0
 }
 
 // Roughly how many places the two ends agree to.
-fn digits_known(answer: Bounds) -> F64 { -answer.log_width() / F64(10).ln() }
+fn digits_known(answer: Interval) -> F64 { -answer.bounds.log_width() / F64(10).ln() }
 
 pub Rounded is Shown {
   fn text(self) -> Text {
