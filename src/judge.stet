@@ -3,7 +3,7 @@
 part proofs/judge
 
 import ./bounds { Bounds }
-import ./estimate { Estimate }
+import ./estimate { Estimate, Round }
 import ./expansion { Expansion, value_alone }
 import ./fraction { Fraction }
 import ./guess { Guess }
@@ -160,8 +160,10 @@ pub fn Judge.new(
 
 // Returns false if the effort runs out first.
 fn check_positive(edit margin: Estimate, effort: u32) -> Bool {
-  while margin.can_narrow(effort) {
-    margin.narrow(effort)
+  var round = Round.first(effort)
+  while margin.can_narrow(round) {
+    _ = margin.narrow(round)
+    round = round.next()
     if margin.divides_by_zero { fail Mistake.division_by_zero }
     known = margin.interval?.bounds else continue
     if known.is_positive() { return true }
@@ -229,10 +231,13 @@ fn nearest_whole(value: Fraction) -> Integer {
   value.negated().round().negated()
 }
 
+// The two numbers that a decision reads, and the round that's due for each.
+type Part = answer | reach
+data Rounds { answer: Round, reach: Round }
+
 // Reads on until the bounds on the answer and on the reach are narrow enough for `decision`.
 fn Judge.decide<T: Owned>(edit self, doubt: Doubt, decision: fn(Bounds, Bounds) -> T?) -> T {
-  @answer.renew_effort()
-  @reach.renew_effort()
+  var due = Rounds { answer: Round.first(@effort), reach: Round.first(@effort) }
   loop {
     answer = copy @answer.interval?.bounds
     reach = @reach.bounds(answer)
@@ -243,25 +248,38 @@ fn Judge.decide<T: Owned>(edit self, doubt: Doubt, decision: fn(Bounds, Bounds) 
     }
 
     if answer is some(x) and reach is some(r) and decision(x, r) is some(decided) { return decided }
-    if not @narrow(answer, reach) {
-      fail if @reach is :maybe_zero { Doubt.margin } else { doubt }
-    }
+    part = @part_to_narrow(answer, reach, due)
+      else fail if @reach is :maybe_zero { Doubt.margin } else { doubt }
+    @narrow(part, edit due)
   }
 }
 
-// Narrows the vaguer of the two, or else the other. Returns false if there's no more to try.
-fn Judge.narrow(edit self, answer: Bounds?, reach: Bounds?) -> Bool {
+// A part with no bounds has to get some first. After that it's the vaguer of the two, or else the
+// other. Returns none if there's no more to try.
+fn Judge.part_to_narrow(self, answer: Bounds?, reach: Bounds?, due: Rounds) -> Part? {
+  (can_narrow_answer, can_narrow_reach) =
+    (@answer.can_narrow(due.answer), @reach.can_narrow(due.reach))
+  match (answer, reach) {
+    (some(_), none) => if can_narrow_reach { :reach } else { none }
+    (some(x), some(r)) if can_narrow_reach and (not can_narrow_answer or r.is_wider_than(x)) =>
+      :reach
+    else => if can_narrow_answer { :answer } else { none }
+  }
+}
+
+fn Judge.narrow(edit self, part: Part, edit due: Rounds) {
   claim @is_asked_as(old self)
 
-  (can_narrow_answer, can_narrow_reach) = (@answer.can_narrow(@effort), @reach.can_narrow(@effort))
-  narrows_reach = match (answer, reach) {
-    (none, _) => false
-    (_, none) => true
-    (some(x), some(r)) => can_narrow_reach and (not can_narrow_answer or r.is_wider_than(x))
+  match part {
+    :answer => {
+      _ = @answer.narrow(due.answer)
+      due.answer = due.answer.next()
+    }
+    :reach => {
+      @reach.narrow(due.reach)
+      due.reach = due.reach.next()
+    }
   }
-
-  if narrows_reach { @reach.narrow(@effort) } else { @answer.narrow(@effort) }
-  if narrows_reach { can_narrow_reach } else { can_narrow_answer }
 }
 
 fn Reach.bounds(self, answer: Bounds?) -> Bounds? {
@@ -278,20 +296,13 @@ fn Reach.bounds(self, answer: Bounds?) -> Bounds? {
   }
 }
 
-fn Reach.renew_effort(edit self) {
-  if edit self is :quotient(amount, unit) {
-    amount.renew_effort()
-    unit.renew_effort()
-  }
+fn Reach.can_narrow(self, round: Round) -> Bool {
+  self is :quotient(amount, unit) and (amount.can_narrow(round) or unit.can_narrow(round))
 }
 
-fn Reach.can_narrow(self, effort: u32) -> Bool {
-  self is :quotient(amount, unit) and (amount.can_narrow(effort) or unit.can_narrow(effort))
-}
-
-fn Reach.narrow(edit self, effort: u32) {
+fn Reach.narrow(edit self, round: Round) {
   if edit self is :quotient(amount, unit) {
-    amount.narrow(effort)
-    unit.narrow(effort)
+    if amount.can_narrow(round) { _ = amount.narrow(round) }
+    if unit.can_narrow(round) { _ = unit.narrow(round) }
   }
 }

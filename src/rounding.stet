@@ -1,6 +1,6 @@
 // The answer as a decimal.
 import ./bounds { Bounds }
-import ./estimate { Estimate }
+import ./estimate { Estimate, Round }
 import ./expansion { Expansion, Interval }
 import ./fraction { Fraction }
 import ./guess { Guess }
@@ -67,22 +67,31 @@ pub fn round(edit answer: Estimate, places: Places, effort: u32) -> Rounded? {
     found.places == places and found.is_true_of(answer.expansion)
   }
 
+  var due = Round.first(effort)
   loop {
     known = copy answer.interval
     if known is some(interval) and certain_rounding(interval.bounds, places) is some(rounded) {
       return rounded
     }
 
-    if not answer.can_narrow(effort) { return none }
+    if not answer.can_narrow(due) { return none }
 
-    terms_before = answer.expansion.convergents.term_count
-    answer.narrow(effort)
-    if answer.expansion.convergents.term_count > terms_before {
-      answer.renew_effort()
-    } else if not answer.can_narrow(effort) and is_closing_in(known, answer.interval, places) {
-      answer.repeat_round()
+    found_term = answer.narrow(due)
+    due = if found_term {
+      Round.first(effort)
+    } else if may_repeat(due, effort) and is_closing_in(known, answer.interval, places) {
+      due
+    } else {
+      due.next()
     }
   }
+}
+
+const least_effort_to_repeat = 5
+
+// A round is repeated only in place of giving up.
+fn may_repeat(latest: Round, effort: u32) -> Bool {
+  latest.has_whole_effort() and effort >= least_effort_to_repeat
 }
 
 fn certain_rounding(answer: Bounds, places: Places) -> Rounded? {
