@@ -5,218 +5,14 @@ import ./model { Number }
 import ./typing { Amount, Numeral }
 import ./units { Unit }
 
-fn with_tool(scene: fn()) { scenarios.run(main, autostart: false, scene) }
+pub fn with_tool(scene: fn()) { scenarios.run(main, autostart: false, scene) }
 
-fn printed(lines: [Str], exit_code: u8 = 0) -> CommandResult {
+pub fn printed(lines: [Str], exit_code: u8 = 0) -> CommandResult {
   CommandResult { exit_code, stdout: lines.join("\n") + "\n" }
 }
 
-fn refused(message: Str) -> CommandResult {
+pub fn refused(message: Str) -> CommandResult {
   CommandResult { exit_code: 1, stderr: "giraffes: {message}\n" }
-}
-
-test "each term comes with its fraction, and the last line says how it ended" with scenarios {
-  with_tool(() => {
-    expect run_command("--plain '12 km'")
-      == printed(["2181 2181/1", "1 2182/1", "4 10909/5", "2 24000/11", "exact"])
-    expect run_command("--plain -n 3 'pizza crust' foot")
-      == printed(["3 3/1", "7 22/7", "15 333/106", "more"])
-    expect run_command("--plain -n 1 '-11 m'") == printed(["-2 -2/1", "exact"])
-    expect run_command("--plain -e 1 'sqrt(2)' 'sqrt(2)'")
-      == printed(["between 1/2 2/1"], exit_code: 3)
-    expect run_command("--plain -e 20 1 'pi - pi'") == printed(["unbounded"], exit_code: 3)
-  })
-}
-
-test "a rational answer runs to its end, and an endless one stops at 12 terms" with scenarios {
-  with_tool(() => {
-    expect run_command("--plain -e 0 832040 514229").stdout.ends_with("\n2 832040/514229\nexact\n")
-    expect run_command("--plain golden-banana banana").stdout.ends_with("\n1 233/144\nmore\n")
-  })
-}
-
-test "a bad question gets no terms" with scenarios {
-  with_tool(() => {
-    expect run_command("'12  km + 3 yaks'")
-      == refused("no unit is called \"yaks\" (see --units)\n  12 km + 3 yaks\n            ^")
-    expect run_command("12") == refused("a plain number and a length don't mix")
-    expect run_command("--plain 12km '1 ft - 12 in'") == refused("can't divide by zero")
-    expect run_command("12km -n 0").exit_code == 2
-    expect run_command("").exit_code == 2
-  })
-}
-
-// The complaint about the character that's `at` bytes into `line`.
-fn refused_at(message: Str, line: Str, at: Size) -> CommandResult {
-  refused("{message}\n  {line}\n  {" ".repeat(at)}^")
-}
-
-const comma_advice = "leave out thousands separators, or put a space after the comma"
-
-test "a comma that may separate thousands is refused" with scenarios {
-  with_tool(() => {
-    expect run_command("'diagonal(1,500, 2,000) m' m")
-      == refused_at(comma_advice, "diagonal(1,500, 2,000) m", 10)
-    expect run_command("'12 km' 'diagonal(300,400) m'")
-      == refused_at(comma_advice, "diagonal(300,400) m", 12)
-
-    sides = "(diagonal(3,4) + diagonal(300, 400) + diagonal(3000,4000)) m + diagonal(300 m,400 m)"
-    expect run_command("--plain '{sides}' m") == printed(["6005 6005/1", "exact"])
-  })
-}
-
-// Asks with this length as the distance, as the unit and as the margin.
-fn ask_everywhere(length: Str) -> List<CommandResult> {
-  questions: List<Text> = ["-- '{length}' m", "-- m '{length}'", "-w '{length}' 12km"]
-  questions.map(question => run_command("--plain -n 4 {question}"))
-}
-
-// A sign with no space around it gets the advice, if there is any. Otherwise spaces don't matter.
-fn check_spacing(before: Str, sign: Str, after: Str, advice: Str?) {
-  spaced = ask_everywhere("{before} {sign} {after}")
-  expect spaced.all(result => result.exit_code == 0)
-  expect ask_everywhere("{before}{sign} {after}") == spaced
-  expect ask_everywhere("{before} {sign}{after}") == spaced
-
-  tight = "{before}{sign}{after}"
-  refusal = advice.map(message => refused_at(message, tight, before.size))
-  expect ask_everywhere(tight) == spaced.map(answer => refusal else answer)
-}
-
-test "a comma separates two sides, unless it's between a digit and exactly three" with scenarios {
-  (left, ends_in_digit) = each(("7", true), ("0.1234", true), ("7.", false), ("(7)", false))
-  digit_count = each(0..=6)
-  with_tool(() => {
-    for tail in [".5", ".500,1", "/7, 1", ""] {
-      if digit_count == 0 and not tail.starts_with(".") { continue }
-      advice = if ends_in_digit and digit_count == 3 { some(comma_advice) } else { none }
-      check_spacing("diagonal(2,3, {left}", ",", "{"090807"[..digit_count]}{tail}) m", advice)
-    }
-  })
-}
-
-test "a thousands comma gets the same advice outside a diagonal" with scenarios {
-  with_tool(() => {
-    for length in ["1,000 km", "1,000,000m", "1,000"] {
-      expect ask_everywhere(length).all(result => result == refused_at(comma_advice, length, 1))
-    }
-
-    expect run_command("-w 1,000% 12km") == refused_at(comma_advice, "1,000%", 1)
-  })
-}
-
-const dash_advice = "write + to add, or put spaces around the - to subtract"
-
-test "a dash that may join feet and inches is refused" with scenarios {
-  with_tool(() => {
-    expect run_command("'5 ft-7 in' in") == refused_at(dash_advice, "5 ft-7 in", 4)
-    expect run_command("--within 1ft-.5in '12 km'") == refused_at(dash_advice, "1ft-.5in", 3)
-    expect run_command("--plain -n 3 '(pi-3) * (5 ft - 7 in -1 in- 2 in)' pizza-crust")
-      == printed(["0 0/1", "5 1/5", "3 3/16", "more"])
-  })
-}
-
-test "a dash between any unit's name and a number is refused" with scenarios {
-  unit = each(Unit.all)
-  names: List<Text> = [unit.name, unit.plural.replace(" ", "-").upper_ascii(), unit.symbol]
-  with_tool(() => {
-    for name in names {
-      if not name.is_empty() {
-        check_spacing("9 {name}", "-", "1 {unit.singular}", dash_advice)
-      }
-    }
-  })
-}
-
-test "a dash subtracts, unless it's between a unit's name and a number" with scenarios {
-  (left, ends_in_unit) = each(
-    ("5km", true),
-    ("km", true),
-    ("2*metres", true),
-    ("m*m/mm", true),
-    ("1 m - -km", true),
-    ("(5 km)", false),
-    ("km*pi", false),
-    ("km*5", false),
-  )
-  (right, starts_with_number) = each(
-    ("7 in", true),
-    (".5in", true),
-    ("0.5 in", true),
-    ("1/2 in", true),
-    ("(7 in)", false),
-    ("-7 in", false),
-  )
-  advice = if ends_in_unit and starts_with_number { some(dash_advice) } else { none }
-  with_tool(() => {
-    check_spacing(left, "-", right, advice)
-    check_spacing("2 * (1 mi + {left}", "-", "{right})", advice)
-  })
-}
-
-test "a reader that goes away ends the tool with 141" with scenarios {
-  with_tool(() => {
-    process = start_command("12km")
-    process.close_output()
-    expect process.wait_for_exit(1m) == 141
-  })
-}
-
-test "a rational answer is argued down to an exact one" with scenarios {
-  with_tool(() => {
-    expect run_command("'12 km'") == printed([
-      "How many giraffes is 12 km?",
-      "",
-      "  1. [2181]            Roughly speaking, more than 2181",
-      "  2. [1]                           Well, less than 2182",
-      "  3. [4]                 Well, actually, more than 2181 4/5",
-      "  4. [2]                     To be fair, exactly 2181 9/11",
-      "",
-      "It is exactly 2181 9/11 giraffes. I have, regrettably, nothing to add.",
-    ])
-  })
-}
-
-test "the remarks outlast any number of terms" with scenarios {
-  with_tool(() => {
-    output = run_command("-n 20 '1 + sqrt(5)' 2").stdout
-    expect output.contains(" 20. [1]                       Moreover, less than 1 4181/6765\n")
-    expect output.contains("Call it 1 4181/6765 times (2), if you must.")
-  })
-}
-
-test "an unsettled term is reported with what's been proved" with scenarios {
-  with_tool(() => {
-    expect run_command("-e 100 'sqrt(2) m * sqrt(2) / 2' m") == printed(
-      [
-        "How many meters is sqrt(2) m * sqrt(2) / 2?",
-        "",
-        "Term 1 refuses to settle, and I have run out of --effort.",
-        "I can prove that it's 1 meter, give or take 10^-68. I won't speculate further.",
-      ],
-      exit_code: 3,
-    )
-    expect run_command("-e 1 'sqrt(2)' 'sqrt(2)'").stdout.contains("between 1/2 and 2 times")
-    expect run_command("-e 20 1 'pi - pi'").stdout.contains("Either you are dividing by zero")
-  })
-}
-
-test "the catalogue is listed" with scenarios {
-  with_tool(() => {
-    expect run_command("--units").stdout.contains("\nfoot (ft)          12 in\n")
-    expect run_command("--units 12km").exit_code == 2
-  })
-}
-
-test "the help is printed" with scenarios {
-  with_tool(() => {
-    result = run_command("--help")
-    expect result.exit_code == 0 and result.stderr == ""
-    expect result.stdout.starts_with("usage: giraffes [options] [DISTANCE] [UNIT]\n")
-    expect result.stdout.contains("\n  -w, --within MARGIN ")
-    expect result.stdout.contains("\n  -d, --decimals N ")
-    expect result.stdout.ends_with("\n  -h, --help\n")
-  })
 }
 
 test "every unit has its length" with scenarios {
@@ -224,26 +20,6 @@ test "every unit has its length" with scenarios {
     for unit in Unit.all {
       expect run_command("--plain -n 40 {unit.name} meter")
         == printed(model.meters_in(unit).plain_lines(40))
-    }
-  })
-}
-
-test "every symbol and irregular plural names the right unit" with scenarios {
-  names = [
-    ("m", "meter"),
-    ("mm", "millimeter"),
-    ("cm", "centimeter"),
-    ("km", "kilometer"),
-    ("in", "inch"),
-    ("ft", "foot"),
-    ("yd", "yard"),
-    ("mi", "mile"),
-    ("inches", "inch"),
-    ("feet", "foot"),
-  ]
-  with_tool(() => {
-    for (short, long) in names {
-      expect run_command("--plain {short} {long}") == printed(["1 1/1", "exact"])
     }
   })
 }
@@ -352,54 +128,6 @@ test "a typed question gets true terms and bounds with little effort" (
       expect lines[..lines.size - 1].join("\n") == expected.first_items(lines.size - 1).join("\n")
       check_bounds(lines[lines.size - 1], answer)
     }
-  })
-}
-
-test "a negative answer is argued from the right sides" with scenarios {
-  with_tool(() => {
-    expect run_command("-- '-12 km'") == printed([
-      "How many giraffes is -12 km?",
-      "",
-      "  1. [-2182]           Roughly speaking, more than -2182",
-      "  2. [5]                           Well, less than -2181 4/5",
-      "  3. [2]                 Well, actually, exactly -2181 9/11",
-      "",
-      "It is exactly -2181 9/11 giraffes. I have, regrettably, nothing to add.",
-    ])
-  })
-}
-
-test "a later term that doesn't settle is reported as the whole answer" with scenarios {
-  with_tool(() => {
-    result = run_command("-e 50 '7 * pi / pi' 3")
-    expect result.exit_code == 3
-    expect result.stdout.contains(
-      "more than 2\n\nTerm 2 refuses to settle, and I have run out of --effort.\n"
-        + "I can prove that it's 2 1/3 times (3), give or take 10^-"
-    )
-  })
-}
-
-test "the default effort is 1000" with scenarios {
-  with_tool(() => {
-    expect run_command("--plain 'sqrt(2)' 'sqrt(2)'")
-      == run_command("--plain -e 1000 'sqrt(2)' 'sqrt(2)'")
-  })
-}
-
-test "a division by zero is refused only if it's reached" with scenarios {
-  with_tool(() => {
-    expect run_command("--plain -e 20 '1/0 + 1/(pi - pi)' 1") == refused("can't divide by zero")
-    expect run_command("--plain -e 20 '1/(pi - pi) + 1/0' 1")
-      == printed(["unbounded"], exit_code: 3)
-  })
-}
-
-test "a part with a very long term holds up the answer until there's more effort" with scenarios {
-  question = "'sqrt(3) + sqrt(2) / 1{"0".repeat(200)}' 1"
-  with_tool(() => {
-    expect run_command("--plain -e 100 {question}") == printed(["unbounded"], exit_code: 3)
-    expect run_command("--plain -e 300 {question}") == run_command("--plain 'sqrt(3)' 1")
   })
 }
 
@@ -893,64 +621,6 @@ test "a question that's all rational gets its decimal with no effort" with scena
       result = run_command("--plain -e 0 -n 1 -d {places} -- {top} 80")
       expect result.exit_code == 0 and result.stdout.ends_with("\n{line}\n")
     }
-  })
-}
-
-test "an endless answer gets a different remark for each of its 12 terms" with scenarios {
-  with_tool(() => {
-    expect run_command("'golden banana' bananas") == printed([
-      "How many bananas is golden banana?",
-      "",
-      "  1. [1]               Roughly speaking, more than 1",
-      "  2. [1]                           Well, less than 2",
-      "  3. [1]                 Well, actually, more than 1 1/2",
-      "  4. [1]                     To be fair, less than 1 2/3",
-      "  5. [1]              Strictly speaking, more than 1 3/5",
-      "  6. [1]          If we're being honest, less than 1 5/8",
-      "  7. [1]          I hate to quibble, but more than 1 8/13",
-      "  8. [1]         For insurance purposes, less than 1 13/21",
-      "  9. [1]           Per my last fraction, more than 1 21/34",
-      " 10. [1]           Please sit back down: less than 1 34/55",
-      " 11. [1]             The door is locked: more than 1 55/89",
-      " 12. [1]      As the zoo's lawyers know, less than 1 89/144",
-      "",
-      "Call it 1 89/144 bananas, if you must. I could go on (--terms).",
-    ])
-  })
-}
-
-test "a unit's name may be in any case, and have an underscore" with scenarios {
-  with_tool(() => {
-    expect run_command("--plain '1/2 KM / (2 Blue_Whales) * 3 metres' Mm") == printed([
-      "25083 25083/1",
-      "1 25084/1",
-      "1 50167/2",
-      "1 75251/3",
-      "1 125418/5",
-      "2 326087/13",
-      "1 451505/18",
-      "2 1229097/49",
-      "1 1680602/67",
-      "1 2909699/116",
-      "2 7500000/299",
-      "exact",
-    ])
-  })
-}
-
-test "an area is measured in another area" with scenarios {
-  with_tool(() => {
-    expect run_command("-- '-2 km * 3 km' 'corgi * giraffe'") == printed([
-      "How many times (corgi * giraffe) is -2 km * 3 km?",
-      "",
-      "  1. [-1759531]          Roughly speaking, more than -1759531",
-      "  2. [4]                           Well, less than -1759530 3/4",
-      "  3. [1]                 Well, actually, more than -1759530 4/5",
-      "  4. [4]                     To be fair, less than -1759530 19/24",
-      "  5. [14]             Strictly speaking, exactly -1759530 270/341",
-      "",
-      "It is exactly -1759530 270/341 times (corgi * giraffe). I have, regrettably, nothing to add.",
-    ])
   })
 }
 
