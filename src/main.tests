@@ -1,9 +1,7 @@
 // These tests run the real main on a simulated machine.
-import server/scenarios { CommandResult, run_command, start_command }
-import ./fraction { Operator }
-import ./model { Number }
-import ./typing { Amount, Numeral }
-import ./units { Unit }
+import server/scenarios { CommandResult, run_command }
+import ./comparisons/checks { check_bounds }
+import ./model
 
 pub fn with_tool(scene: fn()) { scenarios.run(main, autostart: false, scene) }
 
@@ -13,147 +11,6 @@ pub fn printed(lines: [Str], exit_code: u8 = 0) -> CommandResult {
 
 pub fn refused(message: Str) -> CommandResult {
   CommandResult { exit_code: 1, stderr: "giraffes: {message}\n" }
-}
-
-test "every unit has its length" with scenarios {
-  with_tool(() => {
-    for unit in Unit.all {
-      expect run_command("--plain -n 40 {unit.name} meter")
-        == printed(model.meters_in(unit).plain_lines(40))
-    }
-  })
-}
-
-const compared_terms = 12
-
-fn read_bounds(line: Str) -> Number {
-  ["between", low, high] = line.words().list() else { panic("it has no interval: {line}") }
-  Number { low: model.read_fraction(low), high: model.read_fraction(high) }
-}
-
-// Checks the last line of an answer that didn't settle.
-fn check_bounds(line: Str, answer: Number) {
-  bounds = read_bounds(line)
-  expect bounds.low.compare(answer.high) <= 0
-  expect bounds.high.compare(answer.low) >= 0
-}
-
-fn ask(distance: Amount, unit: Amount, is_length: Bool, effort: Int) -> (CommandResult, Number?) {
-  (dividend, divisor) = (distance.typed(is_length), unit.typed(is_length))
-  (
-    run_command("--plain -n {compared_terms} -e {effort} -- '{dividend.text}' '{divisor.text}'"),
-    dividend.combine(:divide, divisor).value,
-  )
-}
-
-// With this much effort, the command has to settle every term that the model does.
-fn check_answer(distance: Amount, unit: Amount, is_length: Bool) {
-  (result, value) = ask(distance, unit, is_length, effort: 200)
-  answer = value else {
-    is_refused = result.exit_code == 1 and result.stdout == "" and is_bad_arithmetic(result.stderr)
-    expect is_refused or result == printed(["unbounded"], exit_code: 3)
-    return
-  }
-
-  var expected = answer.plain_lines(compared_terms)
-  if expected.last() is some("exact" | "more") {
-    expect result == printed(expected)
-  } else {
-    ending = result.stdout.lines().last() else ""
-    check_bounds(ending, answer)
-    expected.push(ending)
-    expect result == printed(expected, exit_code: 3)
-  }
-}
-
-fn is_bad_arithmetic(message: Str) -> Bool {
-  message.contains("can't divide by zero")
-    or message.contains("a negative number has no square root")
-}
-
-test "a typed question gets the model's answer" (distance: Amount, unit: Amount, is_length: Bool)
-    with scenarios {
-  with_tool(() => check_answer(distance, unit, is_length))
-}
-
-// Random amounts seldom cancel, and it's those that leave a term unsettled.
-test "a typed question whose parts cancel gets the model's answer" (
-  kept: Amount,
-  canceled: Amount,
-  is_sum: Bool,
-) with scenarios {
-  (operator, inverse) = if is_sum {
-    (Operator.add, Operator.subtract)
-  } else {
-    (Operator.multiply, Operator.divide)
-  }
-
-  with_tool(
-    () => check_answer(:chain(kept, operator, canceled, inverse, canceled), :unit(:foot), true)
-  )
-}
-
-test "every small question with pi or a root gets the model's answer" with scenarios {
-  three = Numeral { digits: 3, places: 0 }
-  leaves: [Amount; 4] = [:number(three), :pi, :root(three), :unit(:elevator_diagonal)]
-  (operator, divisor) = (each(Operator.all), each(leaves))
-  with_tool(() => {
-    for left in leaves {
-      for right in leaves {
-        check_answer(:combined(left, operator, right), divisor, true)
-      }
-    }
-  })
-}
-
-type LittleEffort = Int where 0 <= it <= 4
-
-test "a typed question gets true terms and bounds with little effort" (
-  distance: Amount,
-  unit: Amount,
-  effort: LittleEffort,
-) with scenarios {
-  with_tool(() => {
-    (result, value) = ask(distance, unit, true, effort)
-    lines = result.stdout.lines()
-    answer = value else {
-      expect result.stdout is "" | "unbounded\n"
-      return
-    }
-
-    expected = answer.plain_lines(compared_terms)
-    if result.exit_code != 3 {
-      expect result == printed(expected)
-    } else if result.stdout != "unbounded\n" {
-      expect lines[..lines.size - 1].join("\n") == expected.first_items(lines.size - 1).join("\n")
-      check_bounds(lines[lines.size - 1], answer)
-    }
-  })
-}
-
-type SomeEffort = Int where 1 <= it <= 30
-
-// An input that can spend the effort of others takes ever longer to give up as they're added.
-test "no input is read further because a question has others" (
-  distance: Amount,
-  unit: Amount,
-  squares: List<u8?>,
-  effort: SomeEffort,
-) with scenarios {
-  (dividend, divisor) = (distance.typed(true).text, unit.typed(true).text)
-
-  // Each of these is done with after one read.
-  others = squares.map(square => if square is some(n) { " + 0 * sqrt({n})" } else { " + 0 * pi" })
-  with_tool(() => {
-    command = "--plain -n {compared_terms} -e {effort} --"
-    expect unquoted(run_command("{command} '({dividend}) + (0{others.join("")}) m' '{divisor}'"))
-      == unquoted(run_command("{command} '({dividend}) + 0 m' '{divisor}'"))
-  })
-}
-
-// Leaves out the lines of a complaint that quote the question.
-fn unquoted(result: CommandResult) -> CommandResult {
-  CommandResult { ..result, stderr: result.stderr.cut('\n').0 }
 }
 
 test "a margin stops the terms, and the verdict is the simplest fraction within it" with scenarios {
@@ -271,136 +128,6 @@ test "the prose says what wouldn't settle, and what's proved of the answer" with
     )
     expect run_command("--plain -e 50 -w '(pi - pi) m' 12km")
       == printed(["2181 2181/1", "between 24000/11 24000/11"], exit_code: 3)
-  })
-}
-
-type Leeway = share(Numeral) | amount(Amount, divisor: Numeral)
-
-// Returns the margin as it's typed, and the model's value for it.
-fn Leeway.typed(self, distance: Number) -> (Text, Number?) {
-  match self {
-    :share(percent) => (
-      "{percent.typed().text}%",
-      distance.size().times(model.decimal(percent.digits, percent.places + 2)),
-    )
-    :amount(amount, divisor) => {
-      margin = amount.typed(true).combine(:divide, divisor.typed())
-      (margin.text, margin.value)
-    }
-  }
-}
-
-const ample_effort = 200
-const most_terms_within = 40
-
-// With ample effort, the command has to settle all that the model does.
-fn check_verdict(distance: Amount, unit: Amount, leeway: Leeway, effort: Int) {
-  (dividend, divisor) = (distance.typed(true), unit.typed(true))
-  (margin_text, margin) = leeway.typed(dividend.value else model.decimal(1))
-  result = run_command(
-    "--plain -n {most_terms_within} -e {effort} -w '{margin_text}' -- '{dividend.text}' '{divisor.text}'"
-  )
-  answer = dividend.combine(:divide, divisor).value else {
-    expect (result.exit_code, result.stdout) is (1, "") | (3, "unbounded\n")
-    return
-  }
-
-  is_allowed = if leeway is :share(percent) {
-    percent.digits > 0
-  } else {
-    margin is some(size) and size.low.top.sign() > 0
-  }
-
-  if is_allowed and margin is some(size) and divisor.value?.size().inverse() is some(per_unit) {
-    check_lines_within(result, answer, size.times(per_unit), effort)
-  } else if result.exit_code == 1 {
-    expect result.stdout == ""
-  } else {
-    expect not (effort == ample_effort and margin is some(size) and size.high.top.sign() <= 0)
-    check_gave_up(result, answer.plain_lines(1), answer)
-  }
-}
-
-fn check_lines_within(result: CommandResult, answer: Number, reach: Number, effort: Int) {
-  expected = answer.lines_within(reach, most_terms_within)
-  is_settled = expected.any(line => line == "more" or line.starts_with("within"))
-  if is_settled and result == printed(expected) { return }
-
-  if effort == ample_effort {
-    expect not is_settled and result.stdout.lines().size == expected.size + 1
-    check_gave_up(result, expected, answer)
-  } else if result.exit_code == 0 {
-    // A term ran out of effort, but the verdict didn't.
-    expect ending_after_some(expected, result) == answer.verdict_line(reach)
-  } else {
-    check_gave_up(result, expected, answer)
-  }
-}
-
-fn check_gave_up(result: CommandResult, terms: [Text], answer: Number) {
-  expect result.exit_code == 3
-  if result.stdout != "unbounded\n" { check_bounds(ending_after_some(terms, result), answer) }
-}
-
-// Checks that the output begins as `terms` does, and returns its last line.
-fn ending_after_some(terms: [Text], result: CommandResult) -> Text {
-  var lines = result.stdout.lines()
-  ending = lines.pop() else panic("nothing was printed")
-  expect lines.join("\n") == terms.first_items(lines.size).join("\n")
-  ending
-}
-
-test "a typed margin gets the model's verdict" (distance: Amount, unit: Amount, leeway: Leeway)
-    with scenarios {
-  with_tool(() => check_verdict(distance, unit, leeway, ample_effort))
-}
-
-test "a typed margin gets the model's verdict when the unit cancels" (
-  count: Numeral,
-  unit: Amount,
-  leeway: Leeway,
-) with scenarios {
-  with_tool(
-    () => check_verdict(:combined(unit, :multiply, :number(count)), unit, leeway, ample_effort)
-  )
-}
-
-test "a typed margin gets a true verdict or true bounds with little effort" (
-  distance: Amount,
-  unit: Amount,
-  leeway: Leeway,
-  effort: LittleEffort,
-) with scenarios {
-  with_tool(() => check_verdict(distance, unit, leeway, effort * effort))
-}
-
-test "every small margin with pi or a root gets the model's verdict" with scenarios {
-  three = Numeral { digits: 3, places: 0 }
-  leaves: [Amount; 4] = [:number(three), :pi, :root(three), :negated(:unit(:pizza_crust))]
-  (distance, effort) = (each(leaves), each(3, ample_effort))
-  with_tool(() => {
-    for unit in leaves {
-      for digits in [u16(1), 100, 60_000] {
-        numeral = Numeral { digits, places: 0 }
-        check_verdict(distance, unit, :share(numeral), effort)
-        for margin in leaves {
-          check_verdict(distance, unit, :amount(margin, numeral), effort)
-        }
-      }
-    }
-  })
-}
-
-test "a question that's all rational gets a verdict with no effort" (
-  distance: i32,
-  unit: u32,
-  parts: u32,
-  is_share: Bool,
-) with scenarios {
-  margin = if is_share { "0.{parts}1%" } else { "1 / ({parts} + 1)" }
-  with_tool(() => {
-    result = run_command("--plain -e 0 -w '{margin}' -- {distance} '0.5 - {unit}'")
-    expect result.exit_code == 0 and result.stdout.contains("\nwithin ")
   })
 }
 
@@ -531,96 +258,6 @@ test "a decimal that won't settle is replaced by what's been proved" with scenar
     plain = run_command("--plain -d 0 {question}")
     expect plain.exit_code == 3 and plain.stdout.starts_with("2 2/1\nmore\nbetween ")
     check_bounds(plain.stdout.lines()[2], model.decimal(25, 1))
-  })
-}
-
-// The model has about 400 digits.
-type ModelPlaces = Int where 0 <= it <= 250
-
-// Asks with and without --decimals. With ample effort, the command has to round all that the model
-// does. With any effort, it mustn't end on an interval that settles the decimal.
-fn check_decimal(distance: Amount, unit: Amount, options: Str, places: ModelPlaces, effort: Int) {
-  (dividend, divisor) = (distance.typed(true), unit.typed(true))
-  question = "--plain -e {effort} {options} -- '{dividend.text}' '{divisor.text}'"
-  (without, result) = (run_command(question), run_command("-d {places} {question}"))
-  if without.exit_code == 1 or without.stdout.ends_with("unbounded\n") {
-    expect result == without
-    return
-  }
-
-  answer = dividend.combine(:divide, divisor).value else panic("it shouldn't have an answer")
-  expected = answer.decimal_line(places)
-  var lines = without.stdout.lines()
-  last = result.stdout.lines().last() else ""
-  if last.starts_with("decimal") {
-    lines.push(expected else panic("it guessed at a half"))
-    expect result == printed(lines, u8(without.exit_code))
-  } else {
-    expect expected is none or effort < ample_effort
-    check_bounds(last, answer)
-    expect read_bounds(last).decimal_line(places) is none
-    if without.exit_code == 0 { lines.push(last) }
-    expect result == printed(lines, exit_code: 3)
-  }
-}
-
-test "a typed question gets the model's decimal, and nothing else changes" (
-  distance: Amount,
-  unit: Amount,
-  places: ModelPlaces,
-  stop: u8,
-  has_margin: Bool,
-) with scenarios {
-  options = if has_margin { "-w 0.{stop}1%" } else { "-n {stop % 4 + 1}" }
-  with_tool(() => check_decimal(distance, unit, options, places, ample_effort))
-}
-
-test "a typed question gets the model's decimal when the unit cancels" (
-  count: Numeral,
-  unit: Amount,
-  places: ModelPlaces,
-) with scenarios {
-  distance = Amount.combined(unit, :multiply, :number(count))
-  with_tool(() => {
-    check_decimal(distance, unit, "-w 1%", places, ample_effort)
-    check_decimal(distance, unit, "-n 40", places, ample_effort)
-
-    // This is a half if the count ends in 5.
-    check_decimal(distance, unit, "-n 1", max(count.places - 1, 0), ample_effort)
-  })
-}
-
-test "a typed question gets a true decimal or true bounds with little effort" (
-  distance: Amount,
-  unit: Amount,
-  places: ModelPlaces,
-  effort: LittleEffort,
-) with scenarios {
-  with_tool(() => check_decimal(distance, unit, "-n 1", places, effort * effort))
-}
-
-test "a typed question that gives up gets any decimal that's been proved" (
-  distance: Amount,
-  unit: Amount,
-  places: ModelPlaces,
-  effort: LittleEffort,
-) with scenarios {
-  with_tool(() => {
-    for options in ["-n 40", "-w '(pi - pi) m'", "-w 0.000000000001%"] {
-      check_decimal(distance, unit, options, places, effort * effort)
-    }
-  })
-}
-
-// Eightieths put many answers exactly on a half.
-test "a question that's all rational gets its decimal with no effort" with scenarios {
-  places = each(0..5)
-  with_tool(() => {
-    for top in -90..=90 by 3 {
-      line = model.decimal(125 * top, 4).decimal_line(places) else panic("it's rational")
-      result = run_command("--plain -e 0 -n 1 -d {places} -- {top} 80")
-      expect result.exit_code == 0 and result.stdout.ends_with("\n{line}\n")
-    }
   })
 }
 
