@@ -1,7 +1,6 @@
-// These tests run the real main on a simulated machine.
-import server/scenarios { CommandResult, run_command }
-import ./comparisons/checks { check_bounds }
-import ./model
+// Runs the real main on a simulated machine, for the tests in examples/, which have fixed answers,
+// and those in comparisons/, which generate their questions.
+import server/scenarios { CommandResult }
 
 pub fn with_tool(scene: fn()) { scenarios.run(main, autostart: false, scene) }
 
@@ -11,309 +10,4 @@ pub fn printed(lines: [Str], exit_code: u8 = 0) -> CommandResult {
 
 pub fn refused(message: Str) -> CommandResult {
   CommandResult { exit_code: 1, stderr: "giraffes: {message}\n" }
-}
-
-test "a margin stops the terms, and the verdict is the simplest fraction within it" with scenarios {
-  with_tool(() => {
-    expect run_command("'12 km' 'bathtub diagonals' --within '5 mm'") == printed([
-      "How many bathtub diagonals is 12 km?",
-      "",
-      "  1. [6527]            Roughly speaking, more than 6527",
-      "  2. [7]                           Well, less than 6527 1/7",
-      "  3. [5]                 Well, actually, more than 6527 5/36",
-      "",
-      "Call it 6527 4/29 bathtub diagonals. That's within 5 mm, and nothing simpler is.",
-    ])
-    expect run_command("--plain --within 1% '12 km'") == printed(["2181 2181/1", "within 2182/1"])
-    expect run_command("--plain -w '0.001 mm' 'bathtub diagonal' 'toast diagonals'")
-      == printed(["11 11/1", "1 12/1", "4 59/5", "within 130/11"])
-    expect run_command("--plain --within '5 cm' '0.45 m' m")
-      == printed(["0 0/1", "2 1/2", "within 1/2"])
-    expect run_command("--plain --within 'toast diagonal / 10000000000' -- '-12 km' 'pizza crusts'")
-      == printed([
-        "-12532 -12532/1",
-        "8 -100255/8",
-        "1 -112787/9",
-        "2 -325829/26",
-        "1 -438616/35",
-        "1 -764445/61",
-        "6 -5025286/401",
-        "1 -5789731/462",
-        "2 -16604748/1325",
-        "2 -38999227/3112",
-        "1 -55603975/4437",
-        "1 -94603202/7549",
-        "1 -150207177/11986",
-        "1 -244810379/19535",
-        "3 -884638314/70591",
-        "10 -9091193519/725445",
-        "within -5552640263/443081",
-      ])
-    expect run_command(
-      "--plain --within '0.0000000000000000000000000000005 m' '1.000000000000000000000000000001 m' m"
-    )
-      == printed([
-        "1 1/1",
-        "1000000000000000000000000000000 1000000000000000000000000000001/1000000000000000000000000000000",
-        "within 666666666666666666666666666668/666666666666666666666666666667",
-      ])
-  })
-}
-
-test "--terms ends a question that has a margin only if no fraction was close enough"
-    with scenarios {
-  with_tool(() => {
-    question = "--within '5 mm' '12 km' 'bathtub diagonals'"
-    expect run_command("--plain -n 2 {question}") == printed(["6527 6527/1", "7 45690/7", "more"])
-    expect run_command("-n 2 {question}") == run_command("-n 2 '12 km' 'bathtub diagonals'")
-    expect run_command("-n 3 {question}") == run_command(question)
-  })
-}
-
-test "a bad margin gets no output" with scenarios {
-  with_tool(() => {
-    for margin in ["(3 - pi) m", "-5 mm", "-pi m", "-(5 mm)", "0 mm", "0.0%"] {
-      expect run_command("--within '{margin}' '12 km'")
-        == refused("the margin has to be more than zero")
-    }
-
-    expect run_command("-w 5 12km") == refused("the margin has to be a length or a percentage")
-    expect run_command("-w '1 m / 0' 12km") == refused("can't divide by zero")
-    expect run_command("-w -1% 12km") == refused("expected a digit\n  -1%\n  ^")
-    expect run_command("--within= 12km") == refused("expected a number or a unit\n  \n  ^")
-    expect run_command("--plain -w 1mm 12km 0m") == refused("can't divide by zero")
-  })
-}
-
-test "a verdict is given if it's certain, though a term isn't" with scenarios {
-  with_tool(() => {
-    expect run_command("--plain -w '1 mm' '2 pizza crusts' 'pizza crusts'")
-      == printed(["within 2/1"])
-    expect run_command("-e 50 -w ' 1  % ' 'pizza crust' 'pizza crusts'") == printed([
-      "How many pizza crusts is pizza crust?",
-      "",
-      "Call it 1 pizza crust. That's within 1 %, and nothing simpler is.",
-    ])
-
-    // Here the margin is finer than the effort can see.
-    expect run_command("-e 20 -w 0.{"0".repeat(100)}1 'sqrt(2)' 'sqrt(2)'")
-      == run_command("-e 20 'sqrt(2)' 'sqrt(2)'")
-  })
-}
-
-fn check_gives_up(arguments: Str, culprit: Str, proved: Str) {
-  result = run_command("-e 50 {arguments}")
-  expect result.exit_code == 3
-  expect result.stdout.contains(
-    "\n\n{culprit} refuses to settle, and I have run out of --effort.\nI can prove {proved}"
-  )
-}
-
-test "the prose says what wouldn't settle, and what's proved of the answer" with scenarios {
-  with_tool(() => {
-    sign = "Whether the margin is more than zero"
-    check_gives_up("-w '(pi - pi) m' 12km", sign, "that it's exactly 2181 9/11 giraffes.")
-    check_gives_up("-w 'pi - pi' pi pi", sign, "that it's 1 times (pi), give or take")
-    check_gives_up("-w 'pi - pi' 1 'pi - pi'", sign, "no bounds.")
-    check_gives_up("-w 1 1 'pi - pi'", "Term 1", "no bounds.")
-    check_gives_up(
-      "-w 'sqrt(2) - 1' 'sqrt(2)' 1",
-      "Whether the last fraction is within sqrt(2) - 1",
-      "that it's between 1 ",
-    )
-    check_gives_up(
-      "-w 1m '2.5 pizza crusts' 'pizza crusts'",
-      "The simplest fraction within 1m",
-      "that it's 2 1/2 pizza crusts, give or take",
-    )
-    expect run_command("--plain -e 50 -w '(pi - pi) m' 12km")
-      == printed(["2181 2181/1", "between 24000/11 24000/11"], exit_code: 3)
-  })
-}
-
-test "the decimal is the true answer, and comes straight under the ending" with scenarios {
-  with_tool(() => {
-    expect run_command("'12 km' 'bathtub diagonals' --terms 2 --decimals 4") == printed([
-      "How many bathtub diagonals is 12 km?",
-      "",
-      "  1. [6527]            Roughly speaking, more than 6527",
-      "  2. [7]                           Well, less than 6527 1/7",
-      "",
-      "Call it 6527 1/7 bathtub diagonals, if you must. I could go on (--terms).",
-      "Rounded, if you insist, the true answer is 6527.1395 bathtub diagonals.",
-    ])
-    expect run_command("--plain -d 5 '12 km'") == printed([
-      "2181 2181/1", "1 2182/1", "4 10909/5", "2 24000/11", "exact", "decimal 2181.81818",
-    ])
-    expect run_command("--plain --within 1% -d 40 '12 km' 'pizza crusts'") == printed([
-      "12531 12531/1",
-      "within 12532/1",
-      "decimal 12531.8852828264043912506900293318395302724131",
-    ])
-    expect run_command("--plain -d 2 -- '-12.5 cm' m")
-      == printed(["-1 -1/1", "1 0/1", "7 -1/8", "exact", "decimal -0.13"])
-    expect run_command("--plain -n 1 -d 3 '9.9996 m' m")
-      == printed(["9 9/1", "more", "decimal 10.000"])
-    expect run_command("--plain -d 2 -- '-1 mm'")
-      == printed(["-1 -1/1", "1 0/1", "5499 -1/5500", "exact", "decimal 0.00"])
-  })
-}
-
-test "a decimal's unit is singular only after a bare 1" with scenarios {
-  with_tool(() => {
-    expect run_command("-d 0 '2.75 m'") == printed([
-      "How many giraffes is 2.75 m?",
-      "",
-      "  1. [0]               Roughly speaking, more than 0",
-      "  2. [2]                           Well, exactly 1/2",
-      "",
-      "It is exactly 1/2 giraffes. I have, regrettably, nothing to add.",
-      "Rounded, if you insist, the true answer is 1 giraffe.",
-    ])
-    expect run_command("-d 2 giraffe").stdout.ends_with(" is 1.00 giraffes.\n")
-    expect run_command("-d 0 -- -giraffe").stdout.ends_with(" is -1 giraffes.\n")
-    expect run_command("-d 0 2m 2m").stdout.ends_with(" is 1 times (2m).\n")
-  })
-}
-
-test "the places have to be a whole number from 0 to 10000" with scenarios {
-  with_tool(() => {
-    for places in ["10001", "-1", "1.5", "1e3", "two", "", "99999999999999999999"] {
-      result = run_command("--decimals '{places}' '12 km'")
-      expect result.exit_code == 2 and result.stdout == ""
-    }
-
-    expect run_command("--plain --decimals 10000 11m")
-      == printed(["2 2/1", "exact", "decimal 2.{"0".repeat(10_000)}"])
-  })
-}
-
-test "a decimal that's certain follows a term that isn't" with scenarios {
-  with_tool(() => {
-    expect run_command("'toast diagonal' 'bathtub diagonals' -d 5") == printed(
-      [
-        "How many bathtub diagonals is toast diagonal?",
-        "",
-        "  1. [0]               Roughly speaking, more than 0",
-        "  2. [11]                          Well, less than 1/11",
-        "  3. [1]                 Well, actually, more than 1/12",
-        "  4. [4]                     To be fair, less than 5/59",
-        "",
-        "Term 5 refuses to settle, and I have run out of --effort.",
-        "I can prove that it's 11/130 bathtub diagonals, give or take 10^-769. I won't speculate further.",
-        "Rounded, if you insist, the true answer is 0.08462 bathtub diagonals.",
-      ],
-      exit_code: 3,
-    )
-  })
-}
-
-test "the decimal follows every way of giving up with an interval" with scenarios {
-  (question, decimal) = each(
-    ("pi pi", "1.00"),
-    ("-w 'pi - pi' 1 2", "0.50"),
-    ("-w 'pi - pi' -- -pi pi", "-1.00"),
-    ("-w 'sqrt(2) - 1' 'sqrt(2)' 1", "1.41"),
-    ("-w 1m '2.5 pizza crusts' 'pizza crusts'", "2.50"),
-  )
-  with_tool(() => {
-    without = run_command("--plain -e 20 {question}")
-    expect run_command("--plain -e 20 -d 2 {question}")
-      == CommandResult { exit_code: 3, stdout: "{without.stdout}decimal {decimal}\n" }
-  })
-}
-
-test "nothing follows giving up if there are no bounds, or the decimal won't settle"
-    with scenarios {
-  with_tool(() => {
-    expect run_command("--plain -d 2 '1/(pi - pi)' 1") == printed(["unbounded"], exit_code: 3)
-    for question in ["-w 'pi - pi' 1 'pi - pi'", "pi 8*pi", "-w 'pi - pi' pi 8*pi", "1 0"] {
-      expect run_command("-e 20 -d 2 {question}") == run_command("-e 20 {question}")
-    }
-
-    // The decimal's own effort would be enough to find bounds here.
-    expect run_command("--plain -e 200 -d 2 'sqrt(3) + sqrt(2) / 1{"0".repeat(200)}' 1")
-      == printed(["unbounded"], exit_code: 3)
-  })
-}
-
-test "a verdict that has no term still gets its decimal" with scenarios {
-  with_tool(() => {
-    expect run_command("--plain -e 50 -w 1mm -d 100 '2 pizza crusts' 'pizza crusts'")
-      == printed(["within 2/1", "decimal 2.{"0".repeat(100)}"])
-  })
-}
-
-test "a decimal that won't settle is replaced by what's been proved" with scenarios {
-  question = "-e 50 -n 1 '2.5 pizza crusts' 'pizza crusts'"
-  with_tool(() => {
-    prose = run_command("-d 0 {question}")
-    expect prose.exit_code == 3
-    expect prose.stdout.starts_with(
-      run_command(question).stdout
-        + "The decimal refuses to settle, and I have run out of --effort.\n"
-        + "I can prove that it's 2 1/2 pizza crusts, give or take 10^-"
-    )
-
-    plain = run_command("--plain -d 0 {question}")
-    expect plain.exit_code == 3 and plain.stdout.starts_with("2 2/1\nmore\nbetween ")
-    check_bounds(plain.stdout.lines()[2], model.decimal(25, 1))
-  })
-}
-
-test "an exact interval and a decimal follow a margin that can't be told from zero" with scenarios {
-  with_tool(() => {
-    expect run_command("-w '(pi - pi) m' -d 2 '12 km'") == printed(
-      [
-        "How many giraffes is 12 km?",
-        "",
-        "  1. [2181]            Roughly speaking, more than 2181",
-        "",
-        "Whether the margin is more than zero refuses to settle, and I have run out of --effort.",
-        "I can prove that it's exactly 2181 9/11 giraffes.",
-        "Rounded, if you insist, the true answer is 2181.82 giraffes.",
-      ],
-      exit_code: 3,
-    )
-  })
-}
-
-test "a decimal on a half is narrowed as far as the default effort goes" with scenarios {
-  with_tool(() => {
-    expect run_command("-n 1 -d 0 '2.5 pizza crusts' 'pizza crusts'") == printed(
-      [
-        "How many pizza crusts is 2.5 pizza crusts?",
-        "",
-        "  1. [2]               Roughly speaking, more than 2",
-        "",
-        "Call it 2 pizza crusts, if you must. I could go on (--terms).",
-        "The decimal refuses to settle, and I have run out of --effort.",
-        "I can prove that it's 2 1/2 pizza crusts, give or take 10^-1021. I won't speculate further.",
-      ],
-      exit_code: 3,
-    )
-  })
-}
-
-test "a term that's stuck on a half gets one interval, and no decimal" with scenarios {
-  with_tool(() => {
-    expect run_command("-d 2 'pizza crust' '8 pizza crusts'") == printed(
-      [
-        "How many times (8 pizza crusts) is pizza crust?",
-        "",
-        "  1. [0]               Roughly speaking, more than 0",
-        "",
-        "Term 2 refuses to settle, and I have run out of --effort.",
-        "I can prove that it's 1/8 times (8 pizza crusts), give or take 10^-765. I won't speculate further.",
-      ],
-      exit_code: 3,
-    )
-  })
-}
-
-test "a verdict with no term is followed by its decimal at the default effort" with scenarios {
-  with_tool(() => {
-    expect run_command("--plain -w '1 mm' -d 3 '2 pizza crusts' 'pizza crusts'")
-      == printed(["within 2/1", "decimal 2.000"])
-  })
 }
