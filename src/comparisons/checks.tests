@@ -1,7 +1,22 @@
 // What the comparisons share.
-import server/scenarios { CommandResult }
+import server/scenarios { CommandResult, run_command }
 import /src/model { Number }
+import /src/typing { Amount, Typed }
 
+pub data TypedQuestion { distance: Typed, unit: Typed }
+
+pub fn TypedQuestion.new(distance: Amount, unit: Amount, is_length: Bool = true) -> TypedQuestion {
+  TypedQuestion { distance: distance.typed(is_length), unit: unit.typed(is_length) }
+}
+
+pub fn TypedQuestion.ask(self, options: Str, effort: Int) -> CommandResult {
+  run_command("--plain -e {effort} {options} -- '{@distance.text}' '{@unit.text}'")
+}
+
+// Returns none if the question takes the root of a negative number, or may divide by zero.
+pub fn TypedQuestion.model_answer(self) -> Number? { @distance.combine(:divide, @unit).value }
+
+// With this much effort, the command has to settle all that the model does.
 pub const ample_effort = 200
 
 pub type LittleEffort = Int where 0 <= it <= 4
@@ -18,7 +33,8 @@ pub fn check_bounds(line: Str, answer: Number) {
   expect bounds.high.compare(answer.low) >= 0
 }
 
-pub fn check_gave_up(result: CommandResult, terms: [Text], answer: Number) {
+// Checks that the command gave up, and that any terms and bounds that it printed are true.
+pub fn check_true_so_far(result: CommandResult, terms: [Text], answer: Number) {
   expect result.exit_code == 3
   if result.stdout != "unbounded\n" { check_bounds(ending_after_some(terms, result), answer) }
 }

@@ -3,7 +3,7 @@ import server/scenarios { run_command }
 import /src/main { printed, with_tool }
 import /src/model
 import /src/typing { Amount, Numeral }
-import ./checks { LittleEffort, ample_effort, check_bounds, read_bounds }
+import ./checks { LittleEffort, TypedQuestion, ample_effort, check_bounds, read_bounds }
 
 // The model has about 400 digits.
 type ModelPlaces = Int where 0 <= it <= 250
@@ -11,15 +11,15 @@ type ModelPlaces = Int where 0 <= it <= 250
 // Asks with and without --decimals. With ample effort, the command has to round all that the model
 // does. With any effort, it mustn't end on an interval that settles the decimal.
 fn check_decimal(distance: Amount, unit: Amount, options: Str, places: ModelPlaces, effort: Int) {
-  (dividend, divisor) = (distance.typed(true), unit.typed(true))
-  question = "--plain -e {effort} {options} -- '{dividend.text}' '{divisor.text}'"
-  (without, result) = (run_command(question), run_command("-d {places} {question}"))
+  question = TypedQuestion(distance, unit)
+  without = question.ask(options, effort)
+  result = question.ask("-d {places} {options}", effort)
   if without.exit_code == 1 or without.stdout.ends_with("unbounded\n") {
     expect result == without
     return
   }
 
-  answer = dividend.combine(:divide, divisor).value else panic("it shouldn't have an answer")
+  answer = question.model_answer() else panic("it shouldn't have an answer")
   expected = answer.decimal_line(places)
   var lines = without.stdout.lines()
   last = result.stdout.lines().last() else ""

@@ -3,7 +3,7 @@ import server/scenarios { CommandResult, run_command }
 import /src/main { printed, with_tool }
 import /src/model { Number }
 import /src/typing { Amount, Numeral }
-import ./checks { LittleEffort, ample_effort, check_gave_up, ending_after_some }
+import ./checks { LittleEffort, TypedQuestion, ample_effort, check_true_so_far, ending_after_some }
 
 type Leeway = share(Numeral) | amount(Amount, divisor: Numeral)
 
@@ -23,14 +23,11 @@ fn Leeway.typed(self, distance: Number) -> (Text, Number?) {
 
 const most_terms_within = 40
 
-// With ample effort, the command has to settle all that the model does.
 fn check_verdict(distance: Amount, unit: Amount, leeway: Leeway, effort: Int) {
-  (dividend, divisor) = (distance.typed(true), unit.typed(true))
-  (margin_text, margin) = leeway.typed(dividend.value else model.decimal(1))
-  result = run_command(
-    "--plain -n {most_terms_within} -e {effort} -w '{margin_text}' -- '{dividend.text}' '{divisor.text}'"
-  )
-  answer = dividend.combine(:divide, divisor).value else {
+  question = TypedQuestion(distance, unit)
+  (margin_text, margin) = leeway.typed(question.distance.value else model.decimal(1))
+  result = question.ask("-n {most_terms_within} -w '{margin_text}'", effort)
+  answer = question.model_answer() else {
     expect (result.exit_code, result.stdout) is (1, "") | (3, "unbounded\n")
     return
   }
@@ -41,13 +38,15 @@ fn check_verdict(distance: Amount, unit: Amount, leeway: Leeway, effort: Int) {
     margin is some(size) and size.low.top.sign() > 0
   }
 
-  if is_allowed and margin is some(size) and divisor.value?.size().inverse() is some(per_unit) {
+  if is_allowed
+      and margin is some(size)
+      and question.unit.value?.size().inverse() is some(per_unit) {
     check_lines_within(result, answer, size.times(per_unit), effort)
   } else if result.exit_code == 1 {
     expect result.stdout == ""
   } else {
     expect not (effort == ample_effort and margin is some(size) and size.high.top.sign() <= 0)
-    check_gave_up(result, answer.plain_lines(1), answer)
+    check_true_so_far(result, answer.plain_lines(1), answer)
   }
 }
 
@@ -58,12 +57,12 @@ fn check_lines_within(result: CommandResult, answer: Number, reach: Number, effo
 
   if effort == ample_effort {
     expect not is_settled and result.stdout.lines().size == expected.size + 1
-    check_gave_up(result, expected, answer)
+    check_true_so_far(result, expected, answer)
   } else if result.exit_code == 0 {
     // A term ran out of effort, but the verdict didn't.
     expect ending_after_some(expected, result) == answer.verdict_line(reach)
   } else {
-    check_gave_up(result, expected, answer)
+    check_true_so_far(result, expected, answer)
   }
 }
 

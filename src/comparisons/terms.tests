@@ -2,25 +2,17 @@
 import server/scenarios { CommandResult, run_command }
 import /src/fraction { Operator }
 import /src/main { printed, with_tool }
-import /src/model { Number }
+import /src/model
 import /src/typing { Amount, Numeral }
 import /src/units { Unit }
-import ./checks { LittleEffort, check_bounds }
+import ./checks { LittleEffort, TypedQuestion, ample_effort, check_bounds, check_true_so_far }
 
 const compared_terms = 12
 
-fn ask(distance: Amount, unit: Amount, is_length: Bool, effort: Int) -> (CommandResult, Number?) {
-  (dividend, divisor) = (distance.typed(is_length), unit.typed(is_length))
-  (
-    run_command("--plain -n {compared_terms} -e {effort} -- '{dividend.text}' '{divisor.text}'"),
-    dividend.combine(:divide, divisor).value,
-  )
-}
-
-// With this much effort, the command has to settle every term that the model does.
 fn check_answer(distance: Amount, unit: Amount, is_length: Bool) {
-  (result, value) = ask(distance, unit, is_length, effort: 200)
-  answer = value else {
+  question = TypedQuestion(distance, unit, is_length)
+  result = question.ask("-n {compared_terms}", ample_effort)
+  answer = question.model_answer() else {
     is_refused = result.exit_code == 1 and result.stdout == "" and is_bad_arithmetic(result.stderr)
     expect is_refused or result == printed(["unbounded"], exit_code: 3)
     return
@@ -92,19 +84,18 @@ test "a typed question gets true terms and bounds with little effort" (
   effort: LittleEffort,
 ) with scenarios {
   with_tool(() => {
-    (result, value) = ask(distance, unit, true, effort)
-    lines = result.stdout.lines()
-    answer = value else {
+    question = TypedQuestion(distance, unit)
+    result = question.ask("-n {compared_terms}", effort)
+    answer = question.model_answer() else {
       expect result.stdout is "" | "unbounded\n"
       return
     }
 
     expected = answer.plain_lines(compared_terms)
-    if result.exit_code != 3 {
+    if result.exit_code == 3 {
+      check_true_so_far(result, expected, answer)
+    } else {
       expect result == printed(expected)
-    } else if result.stdout != "unbounded\n" {
-      expect lines[..lines.size - 1].join("\n") == expected.first_items(lines.size - 1).join("\n")
-      check_bounds(lines[lines.size - 1], answer)
     }
   })
 }

@@ -2,7 +2,7 @@
 import server/scenarios { run_command }
 import /src/main { printed, refused, with_tool }
 
-fn check_gives_up(arguments: Str, culprit: Str, proved: Str) {
+fn check_culprit_is_named(arguments: Str, culprit: Str, proved: Str) {
   result = run_command("-e 50 {arguments}")
   expect result.exit_code == 3
   expect result.stdout.contains(
@@ -101,16 +101,16 @@ test "a verdict is given if it's certain, though a term isn't" with scenarios {
 test "the prose says what wouldn't settle, and what's proved of the answer" with scenarios {
   with_tool(() => {
     sign = "Whether the margin is more than zero"
-    check_gives_up("-w '(pi - pi) m' 12km", sign, "that it's exactly 2181 9/11 giraffes.")
-    check_gives_up("-w 'pi - pi' pi pi", sign, "that it's 1 times (pi), give or take")
-    check_gives_up("-w 'pi - pi' 1 'pi - pi'", sign, "no bounds.")
-    check_gives_up("-w 1 1 'pi - pi'", "Term 1", "no bounds.")
-    check_gives_up(
+    check_culprit_is_named("-w '(pi - pi) m' 12km", sign, "that it's exactly 2181 9/11 giraffes.")
+    check_culprit_is_named("-w 'pi - pi' pi pi", sign, "that it's 1 times (pi), give or take")
+    check_culprit_is_named("-w 'pi - pi' 1 'pi - pi'", sign, "no bounds.")
+    check_culprit_is_named("-w 1 1 'pi - pi'", "Term 1", "no bounds.")
+    check_culprit_is_named(
       "-w 'sqrt(2) - 1' 'sqrt(2)' 1",
       "Whether the last fraction is within sqrt(2) - 1",
       "that it's between 1 ",
     )
-    check_gives_up(
+    check_culprit_is_named(
       "-w 1m '2.5 pizza crusts' 'pizza crusts'",
       "The simplest fraction within 1m",
       "that it's 2 1/2 pizza crusts, give or take",
