@@ -1,6 +1,6 @@
 import ./expression
 
-fn estimate_of(text: Str) -> Estimate { Estimate(Expansion.of(expression.parse(text).amount)) }
+pub fn estimate_of(text: Str) -> Estimate { Estimate(Expansion.of(expression.parse(text).amount)) }
 
 // Returns how many rounds it took.
 fn Estimate.narrow_fully(edit self, first: Round) -> Int {

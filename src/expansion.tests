@@ -59,10 +59,14 @@ fn Exact.inverse(self) -> Exact? {
 
 fn Exact.reduced(self) -> Exact {
   common = @whole.magnitude.gcd(@roots.magnitude).gcd(@under.magnitude).to_integer()
-  Exact { whole: over(@whole, common), roots: over(@roots, common), under: over(@under, common) }
+  Exact {
+    whole: divided(@whole, common),
+    roots: divided(@roots, common),
+    under: divided(@under, common),
+  }
 }
 
-fn over(n: big.Integer, divisor: big.Integer) -> big.Integer {
+fn divided(n: big.Integer, divisor: big.Integer) -> big.Integer {
   n.div_rem_floor(divisor)?.quotient else panic("the divisor is positive")
 }
 

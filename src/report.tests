@@ -1,6 +1,4 @@
-fn over(numerator: Int, denominator: Int) -> Fraction {
-  Fraction(Integer(numerator), Integer(denominator))
-}
+import ./fraction { over }
 
 test "a fraction is written as a mixed number" {
   written = [7, -7, 1, -1, 4, -4, 0].map(halves => mixed(over(halves, 2)))

@@ -1,8 +1,8 @@
-import ./expansion { Expansion }
-import ./expression
+import ./estimate { estimate_of }
+import ./fraction { over }
 
 fn written(numerator: Int, denominator: Int, places: Places) -> Text {
-  "{Rounded.of(Fraction(Integer(numerator), Integer(denominator)), places)}"
+  "{Rounded.of(over(numerator, denominator), places)}"
 }
 
 test "a half rounds away from zero, and anything less doesn't" {
@@ -23,8 +23,6 @@ test "a negative number that rounds to zero has no minus sign" {
   expect written(-1, 201, 2) == "0.00"
   expect written(-1, 200, 2) == "-0.01"
 }
-
-fn estimate_of(text: Str) -> Estimate { Estimate(Expansion.of(expression.parse(text).amount)) }
 
 fn decimal_of(text: Str, places: Places, effort: u32 = 100) -> Text {
   var answer = estimate_of(text)

@@ -1,8 +1,4 @@
-import ./integer { Integer }
-
-fn over(numerator: Int, denominator: Int) -> Fraction {
-  Fraction(Integer(numerator), Integer(denominator))
-}
+import ./fraction { over }
 
 test "either end may be the simplest" {
   expect simplest_between(over(2, 5), over(5, 10)) == over(1, 2)

@@ -1,6 +1,4 @@
-fn over(numerator: Int, denominator: Int) -> Fraction {
-  Fraction(Integer(numerator), Integer(denominator))
-}
+import ./fraction { over }
 
 fn first_terms(take source: Source, count: Size) -> Text {
   var terms = List<Text>()

@@ -1,12 +1,10 @@
-import ./fraction { Fraction }
+import ./fraction { Fraction, over }
 
-fn over(numerator: Int, denominator: Int) -> Stream {
-  :source(:rational(Fraction(Integer(numerator), Integer(denominator))))
+fn rational(numerator: Int, denominator: Int) -> Stream {
+  :source(:rational(over(numerator, denominator)))
 }
 
-fn root(n: Int) -> Stream {
-  :source(Source.square_root(Fraction(Integer(n), Integer(1))))
-}
+fn root(n: Int) -> Stream { :source(Source.square_root(over(n, 1))) }
 
 // Checks that the sources take no more than `reads` between them.
 fn terms(take left: Stream, operator: Operator, take right: Stream, reads: Size = 500) -> Text {
@@ -21,29 +19,29 @@ fn terms(take left: Stream, operator: Operator, take right: Stream, reads: Size 
 }
 
 test "arithmetic on fractions ends, and takes no effort" {
-  expect terms(over(1, 2), :add, over(1, 3), reads: 0) == "0 1 5"
-  expect terms(over(1, 3), :subtract, over(1, 2), reads: 0) == "-1 1 5"
-  expect terms(over(13, 8), :multiply, over(8, 13), reads: 0) == "1"
-  expect terms(over(-13, 11), :divide, over(-1, 2), reads: 0) == "2 2 1 3"
+  expect terms(rational(1, 2), :add, rational(1, 3), reads: 0) == "0 1 5"
+  expect terms(rational(1, 3), :subtract, rational(1, 2), reads: 0) == "-1 1 5"
+  expect terms(rational(13, 8), :multiply, rational(8, 13), reads: 0) == "1"
+  expect terms(rational(-13, 11), :divide, rational(-1, 2), reads: 0) == "2 2 1 3"
 }
 
 test "irrational results have their published terms" {
   expect terms(root(2), :add, root(3)) == "3 6 1 5 7 1 1 4 1 38"
   expect terms(root(2), :multiply, root(3)) == "2 2 4 2 4 2 4 2 4 2"
-  expect terms(:source(:pi(0)), :divide, over(1, 1)) == "3 7 15 1 292 1 1 1 2 1"
+  expect terms(:source(:pi(0)), :divide, rational(1, 1)) == "3 7 15 1 292 1 1 1 2 1"
 }
 
 test "an input is read only until the term is certain" {
   // sqrt(2) + 1/2 is in 1.5 to 2.5 after one read, 1.83 to 2 after two, and 1.9 to 1.93 after
   // three.
-  var sum = Operation(root(2), :add, over(1, 2)), efforts = [Effort { reads_left: 10 }]
+  var sum = Operation(root(2), :add, rational(1, 2)), efforts = [Effort { reads_left: 10 }]
   expect sum.next_term(edit efforts) == Integer(1)
   expect efforts[0].reads_left == 7
 }
 
 test "each source spends its own effort" {
   // The first two sources are done with after one read each, and the last two never settle.
-  nothing = over(0, 1).combine(:multiply, root(2)).combine(:multiply, root(3))
+  nothing = rational(0, 1).combine(:multiply, root(2)).combine(:multiply, root(3))
   var quotient = Operation(nothing.combine(:add, root(5)), :divide, root(5))
   var efforts = [10, 20, 30, 40].map(reads_left => Effort { reads_left })
   expect quotient.next_term(edit efforts) fails :out_of_effort
@@ -51,14 +49,22 @@ test "each source spends its own effort" {
 }
 
 test "zero times an endless stream ends" {
-  expect terms(over(0, 1), :multiply, root(2)) == "0"
-  expect terms(over(0, 1), :divide, root(2)) == "0"
+  expect terms(rational(0, 1), :multiply, root(2)) == "0"
+  expect terms(rational(0, 1), :divide, root(2)) == "0"
 }
 
 test "dividing by zero is refused, wherever it's hidden" {
-  nothing = over(2, 7).combine(:subtract, over(2, 7))
-  expect terms(each(over(0, 1), over(1, 1), root(2)), :divide, nothing) fails :division_by_zero
-  expect terms(over(0, 1), :multiply, over(1, 1).combine(:divide, nothing)) fails :division_by_zero
+  nothing = rational(2, 7).combine(:subtract, rational(2, 7))
+  expect terms(
+    each(rational(0, 1), rational(1, 1), root(2)),
+    :divide,
+    nothing,
+  ) fails :division_by_zero
+  expect terms(
+    rational(0, 1),
+    :multiply,
+    rational(1, 1).combine(:divide, nothing),
+  ) fails :division_by_zero
 }
 
 test "a term that never settles uses up the effort" {
@@ -73,7 +79,7 @@ test "an operation that never settles doesn't hold up the one that reads it" {
 }
 
 test "unsettled operations can be nested without the effort multiplying" {
-  var unit = over(1, 1)
+  var unit = rational(1, 1)
   for _ in 0..10 {
     unit = unit.combine(:multiply, root(2).combine(:divide, root(2)))
   }
@@ -83,8 +89,12 @@ test "unsettled operations can be nested without the effort multiplying" {
 
 test "nothing comes of dividing by what can't be told from zero" {
   nothing = root(2).combine(:subtract, root(2))
-  expect terms(over(0, 1), :divide, nothing) fails :out_of_effort
-  expect terms(over(1, 1), :divide, over(1, 1).combine(:divide, nothing)) fails :out_of_effort
+  expect terms(rational(0, 1), :divide, nothing) fails :out_of_effort
+  expect terms(
+    rational(1, 1),
+    :divide,
+    rational(1, 1).combine(:divide, nothing),
+  ) fails :out_of_effort
 }
 
 test "an input that's already the more precise isn't read further" {
@@ -95,9 +105,9 @@ test "an input that's already the more precise isn't read further" {
       root(2).combine(:multiply, root(2).combine(:multiply, root(2))).combine(:multiply, product)
   }
 
-  expect terms(product, :divide, over(64, 1), reads: 400) == "1 1 2 1 2 1 2 1 2 1"
+  expect terms(product, :divide, rational(64, 1), reads: 400) == "1 1 2 1 2 1 2 1 2 1"
 
-  var unit = over(1, 1)
+  var unit = rational(1, 1)
   for _ in 0..5 {
     unit = root(2).combine(:multiply, unit).combine(:divide, root(2))
   }
@@ -108,7 +118,7 @@ test "an input that's already the more precise isn't read further" {
 test "a long term takes more effort than a short one" {
   // The root's first term has 61 digits, and it takes two terms to see that it's below the next.
   square = Fraction.whole(integer.power_of_ten(120).plus(integer.one))
-  var product = Operation(:source(Source.square_root(square)), :multiply, over(1, 1))
+  var product = Operation(:source(Source.square_root(square)), :multiply, rational(1, 1))
   var efforts = [Effort { reads_left: 100 }]
   expect product.next_term(edit efforts) == integer.power_of_ten(60)
   expect efforts[0].reads_left == 100 - 2 * 11
@@ -116,7 +126,7 @@ test "a long term takes more effort than a short one" {
 
 test "no term takes more than 100 reads, however long it is" {
   square = Fraction.whole(integer.power_of_ten(4000).plus(integer.one))
-  var product = Operation(:source(Source.square_root(square)), :multiply, over(1, 1))
+  var product = Operation(:source(Source.square_root(square)), :multiply, rational(1, 1))
   var efforts = [Effort { reads_left: 1000 }]
   expect product.next_term(edit efforts) == integer.power_of_ten(2000)
   expect efforts[0].reads_left == 1000 - 2 * 100
@@ -125,8 +135,8 @@ test "no term takes more than 100 reads, however long it is" {
 // A read takes time in proportion to the length of the corners, and a term is worth about a digit.
 test "a part with pi grows by less than two digits for each term that it gives" {
   (operator, pi) = (each(Operator.all), Stream.source(:pi(0)))
-  part = each(pi.combine(operator, over(3, 7)), root(2).combine(operator, pi))
-  var whole = Operation(part, :divide, over(1, 1))
+  part = each(pi.combine(operator, rational(3, 7)), root(2).combine(operator, pi))
+  var whole = Operation(part, :divide, rational(1, 1))
   var efforts = List.filled(whole.endless_sources(), Effort { reads_left: 10_000 })
   for _ in 0..600 { _ = whole.next_term(edit efforts) }
 
