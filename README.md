@@ -171,7 +171,7 @@ ordinary mathematics, and isn't checked. Pi is taken to be 4/(1 + 1/(3 + 4/(5 + 
 - The exit codes, and that the lines reach the output.
 - Speed. Runs of 3,000 terms, margins with 2,000 zeros, decimals with 10,000 places, and the longest
   and deepest questions, are checked against Python's integers under a time limit
-  (test/reference.py). So are thousands of large terms with pi (test/speed.py).
+  (test/reference.py). So are thousands of large terms with pi (test/large_terms.py).
 
 **Checked as it runs:** the `require` and `where` lines, such as that a denominator is positive, and
 that a common factor leaves no remainder when it's canceled. If one failed, the command would stop

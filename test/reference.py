@@ -1,24 +1,13 @@
 #!/usr/bin/env python3
 """Runs the built program at full size, and checks all that it prints by Python's own arithmetic."""
-import os
 import re
-import subprocess
-import sys
 from fractions import Fraction
 from math import isqrt
 
-if hasattr(sys, "set_int_max_str_digits"):
-    sys.set_int_max_str_digits(0)
+from common import convergents, run
 
 TERMS = 3000
 SCALE = 10**10100  # A term uses up about one digit, and a decimal may have 10,000 places.
-
-
-def run(*arguments, exit_code=0):
-    command = [os.environ["PROGRAM"], *arguments]
-    done = subprocess.run(command, capture_output=True, text=True, timeout=30)
-    assert done.returncode == exit_code, (done.returncode, done.stderr[:200])
-    return done.stdout.splitlines()
 
 
 def sqrt(n):
@@ -35,13 +24,13 @@ def arccot(x):
 
 def expected_lines(value):
     top, bottom = value.numerator, value.denominator
-    p, q, last_p, last_q = 1, 0, 0, 1
-    for _ in range(TERMS):
-        term, top, bottom = top // bottom, bottom, top % bottom
-        p, q, last_p, last_q = term * p + last_p, term * q + last_q, p, q
+    terms = []
+    while bottom and len(terms) < TERMS:
+        terms.append(top // bottom)
+        top, bottom = bottom, top % bottom
+
+    for term, (p, q) in zip(terms, convergents(terms)):
         yield f"{term} {p}/{q}"
-        if bottom == 0:
-            break
     yield "more" if bottom else "exact"
 
 
