@@ -73,19 +73,32 @@ pub fn Corners.new(operator: Operator) -> Corners {
   }
 }
 
-// Once an input has ended, two corners are copies of the other two, and needn't be worked out.
-fn Corners.repeat_along(self, side: Side) -> Bool {
-  match side {
-    :left => @left == @neither and @both == @right
-    :right => @right == @neither and @both == @left
-  }
+// Returns an input that makes no difference to the corners, as when it has ended. If there is one,
+// only `neither` and `both` need working out, since `left` and `right` are copies of them.
+fn Corners.idle_side(self) -> Side? {
+  if @left == @neither and @both == @right { return :left }
+  if @right == @neither and @both == @left { :right } else { none }
 }
 
-fn Corners.repeat(self) -> Bool { @repeat_along(:left) or @repeat_along(:right) }
+// Returns what `left` and `right` are while this input is idle.
+fn copies(neither: Fraction, both: Fraction, idle: Side) -> (Fraction, Fraction) {
+  if idle is :left { (neither, both) } else { (both, neither) }
+}
+
+pub fn Corners.map(self, change: fn(Fraction) -> Fraction) -> Corners {
+  (neither, both) = (change(@neither), change(@both))
+  (left, right) = if @idle_side() is some(idle) {
+    copies(neither, both, idle)
+  } else {
+    (change(@left), change(@right))
+  }
+
+  Corners { neither, left, right, both }
+}
 
 fn Corners.all(self, holds: fn(Fraction) -> Bool) -> Bool {
   if not (holds(@neither) and holds(@both)) { return false }
-  @repeat() or (holds(@left) and holds(@right))
+  if @idle_side() is none { holds(@left) and holds(@right) } else { true }
 }
 
 pub fn Corners.is_bounded(self) -> Bool { @all(corner => corner.denominator.is_positive()) }
@@ -197,15 +210,13 @@ pub fn Corners.absorb(edit self, side: Side, piece: Piece) {
     if other != side and (old self).ignores(other) { @ignores(other) }
   }
 
+  if @idle_side() is some(idle) and idle != side {
+    move_ends(edit @neither, edit @both, piece)
+    (@left, @right) = copies(@neither, @both, idle)
+    return
+  }
+
   match side {
-    :left if @repeat_along(:right) => {
-      move_ends(edit @neither, edit @left, piece)
-      (@right, @both) = (@neither, @left)
-    }
-    :right if @repeat_along(:left) => {
-      move_ends(edit @neither, edit @right, piece)
-      (@left, @both) = (@neither, @right)
-    }
     :left => {
       move_ends(edit @neither, edit @left, piece)
       move_ends(edit @right, edit @both, piece)
@@ -277,7 +288,7 @@ pub fn Corners.normalize_signs(edit self) {
 // Returns the greatest factor of `multiple` that divides both parts of every corner.
 pub fn Corners.common_factor(self, take multiple: Integer) -> Integer {
   factor = @both.common_factor(@neither.common_factor(multiple))
-  if @repeat() { factor } else { @right.common_factor(@left.common_factor(factor)) }
+  if @idle_side() is none { @right.common_factor(@left.common_factor(factor)) } else { factor }
 }
 
 pub fn Corners.cancel(edit self, factor: Integer) {
@@ -308,11 +319,4 @@ pub fn Corners.emit(edit self, piece: Piece) {
 
   self = @map(corner => piece.rest_of(corner))
   proof corners_fix_rest(old self, self, piece, piece.width.value() * piece.scale.value())
-}
-
-pub fn Corners.map(self, change: fn(Fraction) -> Fraction) -> Corners {
-  (neither, both) = (change(@neither), change(@both))
-  if @repeat_along(:left) { return Corners { neither, left: neither, right: both, both } }
-  if @repeat_along(:right) { return Corners { neither, left: both, right: neither, both } }
-  Corners { neither, left: change(@left), right: change(@right), both }
 }
