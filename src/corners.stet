@@ -11,7 +11,7 @@ part proofs/corners
 
 import ./fraction { Fraction, Operator, infinity }
 import ./integer { Integer, one }
-import ./piece { Piece }
+import ./piece { Piece, around_span }
 import ./ratio { Ratio, ratio, same_is_transitive, weighing_keeps_same }
 import ./sketch { Sketch }
 
@@ -135,7 +135,7 @@ pub fn Corners.nearby_whole(self) -> Integer? {
 
   claim if result is some(whole) { @are_in(whole.value() * 1_000_000 - 1, 2, 1_000_000) }
 
-  if not @is_bounded() or @sketch().is_surely_wider_than(2e-6) { return none }
+  if not @is_bounded() or @sketch().is_surely_wider_than(around_span) { return none }
 
   nearest = @neither.round()
   if not @are_within(Piece.around(nearest)) { return none }

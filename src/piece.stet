@@ -24,10 +24,16 @@ pub fn Piece.term(take term: Integer) -> Piece {
   Piece { low: term, width: one, scale: one }
 }
 
+const around_scale = 1_000_000
+const around_width = 2
+
+// How far apart the ends of `Piece.around` are.
+pub const around_span: F64 = F64(around_width) / F64(around_scale)
+
 // Says that the value is within a millionth of a whole number, on either side.
 pub fn Piece.around(whole: Integer) -> Piece {
-  scale = Integer(1_000_000)
-  Piece { low: whole.times(scale).minus(one), width: Integer(2), scale }
+  scale = Integer(around_scale)
+  Piece { low: whole.times(scale).minus(one), width: Integer(around_width), scale }
 }
 
 // Solves the piece's equation for `rest`.

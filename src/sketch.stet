@@ -15,12 +15,15 @@ fn Sketch.high(self) -> F64 { max(max(@neither, @left), max(@right, @both)) }
 // is sure.
 fn Sketch.error(self) -> F64 { tolerance * (1.0 + max(-@low(), @high())) }
 
+// A gap between two corners has the error of both.
+fn Sketch.gap_error(self) -> F64 { 2.0 * @error() }
+
 pub fn Sketch.surely_spans_a_whole_number(self) -> Bool {
   (@low() + @error()).floor() < (@high() - @error()).floor()
 }
 
 pub fn Sketch.is_surely_wider_than(self, width: F64) -> Bool {
-  @high() - @low() > width + 2.0 * @error()
+  @high() - @low() > width + @gap_error()
 }
 
 // How much further apart the left input spreads the corners than the right one does.
@@ -30,4 +33,5 @@ pub fn Sketch.lean(self) -> F64 {
   by_left - by_right
 }
 
-pub fn Sketch.surely_leans(self) -> Bool { @lean().abs() > 4.0 * @error() }
+// The lean is one gap less another, so it has the error of two.
+pub fn Sketch.surely_leans(self) -> Bool { @lean().abs() > 2.0 * @gap_error() }
