@@ -177,7 +177,7 @@ fn Stream.next_piece(edit self, edit efforts: [Effort]) -> Piece {
       piece
     }
     :source(source) => source.next_piece()
-    :operation(operation) => operation.next_piece(edit efforts, only_terms: false)
+    :operation(operation) => operation.next_piece(edit efforts, :inner)
   }
 }
 
@@ -221,12 +221,22 @@ pub fn Operation.next_term(edit self, edit efforts: [Effort]) -> Integer {
     }
   }
 
-  @next_piece(edit efforts, only_terms: true).low
+  @next_piece(edit efforts, :outermost).low
 }
 
-fn Operation.next_piece(edit self, edit efforts: [Effort], only_terms: Bool) -> Piece {
+// The outermost operation's pieces are printed, so they have to be terms. An interval is printed
+// from its corners, so those are left as they are.
+table Position | gives_only_terms: Bool | cancels: Bool {
+  outermost    | true                   | false
+  inner        | false                  | true
+}
+
+fn Operation.next_piece(edit self, edit efforts: [Effort], position: Position) -> Piece {
   require not @has_ended()
-  claim if succeeds and only_terms { result.width.value() == 1 and result.scale.value() == 1 }
+  claim if succeeds and position.gives_only_terms {
+    result.width.value() == 1 and result.scale.value() == 1
+  }
+
   claim @irrationals() == (old self).irrationals()
   claim if fails :out_of_effort { @irrationals().size > 0 }
   claim every guess: Guess {
@@ -246,7 +256,7 @@ fn Operation.next_piece(edit self, edit efforts: [Effort], only_terms: Bool) -> 
       }
     }
 
-    if certain_piece(@corners, only_terms) is some(piece) {
+    if certain_piece(@corners, position.gives_only_terms) is some(piece) {
       spec before = self
       @corners.emit(piece)
       proof giving_keeps_value(before, @corners, piece)
@@ -254,9 +264,7 @@ fn Operation.next_piece(edit self, edit efforts: [Effort], only_terms: Bool) -> 
     }
 
     taken = @read(@side_to_read(), edit efforts)
-
-    // The outermost corners are left as they are, since an interval is printed from them.
-    if not only_terms { @cancel_after(taken) }
+    if position.cancels { @cancel_after(taken) }
   }
 }
 
