@@ -77,7 +77,7 @@ pub fn Bounds.is_at_most(self, limit: Bounds) -> Bool? {
   if limit.low.is_below(@high) { none } else { true }
 }
 
-// This only chooses what to read, so an estimate will do.
+// This only chooses what to read, so floats will do.
 pub fn Bounds.is_wider_than(self, other: Bounds) -> Bool { @log_width() > other.log_width() }
 
 pub fn Bounds.log_width(self) -> F64 { @high.combine(:subtract, @low).log_size() }

@@ -154,10 +154,10 @@ fn Corners.are_within(self, piece: Piece) -> Bool {
 // Roughly the corners divided by e^scale.
 fn Corners.sketch(self, scale: F64 = 0.0) -> Sketch {
   Sketch {
-    neither: @neither.estimate(scale),
-    left: @left.estimate(scale),
-    right: @right.estimate(scale),
-    both: @both.estimate(scale),
+    neither: @neither.to_float(scale),
+    left: @left.to_float(scale),
+    right: @right.to_float(scale),
+    both: @both.to_float(scale),
   }
 }
 
@@ -174,7 +174,7 @@ fn Corners.close_up(self) -> Sketch {
 }
 
 // Returns the input that spreads the corners further apart, if they're bounded. This only chooses
-// what to read, so an estimate will do.
+// what to read, so a sketch will do.
 pub fn Corners.vaguer_side(self) -> Side? {
   if not @is_bounded() { return none }
 

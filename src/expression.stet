@@ -40,10 +40,14 @@ pub fn parse_margin(text: Str) -> Margin fails scan.ParseError {
   :share(percent.combine(:divide, Fraction.whole(Integer(100))))
 }
 
+const digits_per_group = 3
+
 // "1,500" could be one number, or two sides of a diagonal.
 fn check_commas(text: Str) {
   for at in 1..text.size {
-    if text[at] == ',' and digits.has(text[at - 1]) and text.skip(at + 1, digits) == at + 4 {
+    if text[at] != ',' or not digits.has(text[at - 1]) { continue }
+    digits_after = text[at + 1..].skip(0, digits)
+    if digits_after == digits_per_group {
       fail scan.new(text)
         .error_at(at, "leave out thousands separators, or put a space after the comma")
     }

@@ -1,5 +1,6 @@
-// Fractions as plain pairs. Nothing here reduces one, or minds a denominator that's zero or
-// negative: Gosper's method needs 1/0 for infinity, and needs a common factor left where it is.
+// Fractions as plain pairs. The arithmetic doesn't reduce one, or mind a denominator that's zero or
+// negative: Gosper's method needs 1/0 for infinity, and needs a common factor left where it is
+// unless all four corners lose it together. `without_factor` is for that.
 import ./integer { Integer, one, zero }
 import ./ratio { Ratio, ratio }
 
@@ -85,7 +86,7 @@ pub fn Fraction.round(self) -> Integer { @combine(:add, Fraction(one, Integer(2)
 pub fn Fraction.log_size(self) -> F64 { @numerator.magnitude.log() - @denominator.magnitude.log() }
 
 // Roughly the value divided by e^scale.
-pub fn Fraction.estimate(self, scale: F64) -> F64 {
+pub fn Fraction.to_float(self, scale: F64) -> F64 {
   size = (@log_size() - scale).exp()
   if @numerator.is_negative == @denominator.is_negative { size } else { -size }
 }

@@ -4,7 +4,7 @@
 // The fields are those of `Corners`.
 pub data Sketch { neither: F64, left: F64, right: F64, both: F64 }
 
-// A fraction's estimate is good to 8 digits.
+// `Fraction.to_float` is good to 8 digits.
 const tolerance = 1e-7
 
 fn Sketch.low(self) -> F64 { min(min(@neither, @left), min(@right, @both)) }

@@ -39,9 +39,12 @@ proof fn corners_fix_range(known: Corners, low: Ratio, high: Ratio) {
   blend_keeps_range(low, high)
 }
 
-proof fn blend_is_linear(piece: Piece, factor: Int, first: Ratio, second: Ratio, input: Ratio) {
+proof fn blend_keeps_piece(piece: Piece, first: Ratio, second: Ratio, input: Ratio) {
   claim piece.followed_by(blend(first, second, input))
     == blend(piece.followed_by(first), piece.followed_by(second), input)
+}
+
+proof fn blend_keeps_factor(factor: Int, first: Ratio, second: Ratio, input: Ratio) {
   claim blend(first, second, input).scaled(factor)
     == blend(first.scaled(factor), second.scaled(factor), input)
 }
@@ -54,19 +57,17 @@ proof fn corners_fix_rest(before: Corners, after: Corners, piece: Piece, factor:
   claim every x: Ratio, y: Ratio {
     piece.followed_by(after.at(x, y)) == before.at(x, y).scaled(factor)
   } by {
-    blend_is_linear(piece, factor, after.neither.value(), after.left.value(), x)
-    blend_is_linear(piece, factor, after.right.value(), after.both.value(), x)
-    blend_is_linear(piece, factor, before.neither.value(), before.left.value(), x)
-    blend_is_linear(piece, factor, before.right.value(), before.both.value(), x)
-    blend_is_linear(
+    blend_keeps_piece(piece, after.neither.value(), after.left.value(), x)
+    blend_keeps_piece(piece, after.right.value(), after.both.value(), x)
+    blend_keeps_factor(factor, before.neither.value(), before.left.value(), x)
+    blend_keeps_factor(factor, before.right.value(), before.both.value(), x)
+    blend_keeps_piece(
       piece,
-      factor,
       blend(after.neither.value(), after.left.value(), x),
       blend(after.right.value(), after.both.value(), x),
       y,
     )
-    blend_is_linear(
-      piece,
+    blend_keeps_factor(
       factor,
       blend(before.neither.value(), before.left.value(), x),
       blend(before.right.value(), before.both.value(), x),
@@ -128,11 +129,6 @@ pub proof fn corners_fix_weighing(
   require after.right.value() == before.right.value().weigh(for_top, for_bottom)
   require after.both.value() == before.both.value().weigh(for_top, for_bottom)
   claim after.at(x, y) == before.at(x, y).weigh(for_top, for_bottom)
-}
-
-proof fn blend_keeps_factor(factor: Int, first: Ratio, second: Ratio, input: Ratio) {
-  claim blend(first, second, input).scaled(factor)
-    == blend(first.scaled(factor), second.scaled(factor), input)
 }
 
 proof fn corners_fix_factor(before: Corners, after: Corners, factor: Int) {
