@@ -1,10 +1,16 @@
 # Your Commute in Giraffes
 
-Converts a distance into absurd units, far too well. It works out the answer's continued fraction by
-Gosper's streaming arithmetic, and prints each term (in brackets) as soon as it's certain, with the
-closer fraction that the term gives.
+`giraffes` is a command that converts a distance into an absurd unit, far too well. It tells you how
+many bathtub diagonals it is to the office, as a list of fractions that each come closer to the true
+answer.
 
-Build it with `stet build -o tmp/giraffes`, and put that file on your PATH.
+## Getting started
+From this folder, build the program and put it on your PATH:
+
+    stet build -o tmp/giraffes
+    export PATH="$PWD/tmp:$PATH"
+
+Then give it a distance and a unit:
 
     $ giraffes "12 km" "bathtub diagonals" --terms 5
     How many bathtub diagonals is 12 km?
@@ -16,6 +22,17 @@ Build it with `stet build -o tmp/giraffes`, and put that file on your PATH.
       5. [32]             Strictly speaking, more than 6527 197/1412
 
     Call it 6527 197/1412 bathtub diagonals, if you must. I could go on (--terms).
+
+Those lines spell out the answer's *continued fraction*. That's a way to write a number as a whole
+number plus one over something, where the something is written in the same way. Here it's
+
+    6527 + 1/(7 + 1/(5 + 1/(1 + 1/(32 + ...))))
+
+The whole numbers, which are printed in brackets, are its *terms*. Stopping after any term gives an
+ordinary fraction, such as 6527 1/7, and that's printed beside it. A *rational* number, which is one
+that a fraction can give exactly, has a last term. An *irrational* one, such as pi or the square
+root of 2, has terms without end. The command works them out one at a time, by Gosper's streaming
+arithmetic, and prints each as soon as it's certain.
 
 To get one fraction to quote, say how close is close enough:
 
@@ -39,7 +56,9 @@ For a decimal whose every digit you can trust, say how many places you want:
     Call it 6527 1/7 bathtub diagonals, if you must. I could go on (--terms).
     Rounded, if you insist, the true answer is 6527.1395 bathtub diagonals.
 
-Some questions can't be settled by any finite amount of reading:
+The command reads more and more of each root or pi, until the next term is certain. For some
+questions no amount of reading is enough. Then it gives up, and reports an *interval*, a range that
+the answer is sure to be in:
 
     $ giraffes "1 bathtub diagonal" "bathtub diagonals"
     How many bathtub diagonals is 1 bathtub diagonal?
@@ -47,11 +66,11 @@ Some questions can't be settled by any finite amount of reading:
     Term 1 refuses to settle, and I have run out of --effort.
     I can prove that it's 1 bathtub diagonal, give or take 10^-942. I won't speculate further.
 
-## Asking
+## Writing a question
 `giraffes DISTANCE [UNIT]` takes two expressions, and the unit is giraffes if you leave it out. An
 expression has decimal numbers, units, `+ - * /`, parentheses, `pi`, `sqrt(x)` and
 `diagonal(x, y, ...)`, as in `"2 * (diagonal(3 km, 1/2 mi) + 4 corgis)"`. What's inside `sqrt` or
-`diagonal` has to be rational.
+`diagonal` has to be rational. `giraffes --units` lists the units, and NOTES.md has the finer rules.
 
 A comma is refused if it has a digit straight before it and exactly three digits straight after it,
 as in `1,500` or `diagonal(300,400)`. Leave out thousands separators, or put a space after the
@@ -61,6 +80,7 @@ A `-` is refused if it has a unit's name straight before it and a number straigh
 `5 ft-7 in`. Write `+` to add, or put a space on either side of the `-` to subtract. `pi-3`
 subtracts, since pi is no unit. Both rules apply to the distance, the unit and the margin.
 
+## Options
 | Option | What it does |
 |-|-|
 | `--units` | Lists the units, from beard seconds to pizza crusts. |
@@ -70,23 +90,36 @@ subtracts, since pi is no unit. Both rules apply to the distance, the unit and t
 | `-e`, `--effort N` | Gives up on a term, a judgment about the margin, or a decimal's next digit that needs more than N reads of any one root or pi. The default is 1000. |
 | `--plain` | Prints `TERM P/Q` lines, and then `exact`, `more`, `within P/Q`, `between P/Q P/Q` or `unbounded`. A decimal's line is like `decimal 6527.1395`. |
 
+### Margins
 A margin is a positive expression of the distance's kind, such as `"toast diagonal / 1000"`, or a
 percentage of the distance's size, such as `0.5%`. A fraction is close enough if that many units is
 no further than the margin from the distance. The *verdict* is the one with the smallest
 denominator, and needn't be any term's fraction. Of several whole numbers it's the nearest, or the
 lower of two that tie. It can be certain when a term isn't, as for 2 pizza crusts in pizza crusts.
 
+### Decimals
 The decimal isn't the last fraction or the verdict, so `--terms` and `--within` don't change its
 digits. A half rounds away from zero, and a decimal that's all zeros has no minus sign. If the
 rounding itself won't settle, as for 2.5 pizza crusts in pizza crusts with `-n 1 -d 0`, you get the
 interval that's been proved in its place, and the exit code is 3.
 
-The decimal also follows an ending that gives up with an interval, as for a toast diagonal in bathtub
-diagonals. If it won't settle either, or the ending has no bounds, nothing is added. In each case the
-exit code is still 3.
+The *ending* is what's printed after the last term. If it gives up with an interval, as for a toast
+diagonal in bathtub diagonals, the decimal still follows. If that won't settle either, or the ending
+has no bounds, nothing is added. In each case the exit code is still 3.
 
-It exits with 0 for an answer, 1 for a bad expression or margin, 2 for a bad option, 3 if something
-didn't settle, 4 if the output couldn't be written, and 141 if its reader went away.
+## Exit codes
+| Code | What it means |
+|-|-|
+| 0 | The question was answered. |
+| 1 | An expression or the margin was refused. |
+| 2 | An option was refused. |
+| 3 | Something didn't settle. |
+| 4 | The output couldn't be written. |
+| 141 | The program that was reading the output went away. |
+
+## Effort
+`--effort` is how much the command may read of each root or pi before it gives up on a step. One
+*read* takes in one more piece of that number's own continued fraction.
 
 These easy questions can need more than the default effort. `-e 3000` gets each its first term.
 - One that's nested about 90 deep or more, around irrational parts that cancel. The depth depends on
@@ -95,13 +128,26 @@ These easy questions can need more than the default effort. `-e 3000` gets each 
 - One with a tiny irrational part, like pi / 10^1000. With that power written out,
   `12 km + pi m / 10^1000` gets no bounds.
 
+Whether a tiny margin is within the default effort can depend on how it's written. With 2,000 zeros
+after the point, 12 km in pizza crusts gets a verdict within `0.00...02 pizza crusts`, but
+`2 * 0.00...01 pizza crusts` can't be told from zero.
+
+A high `--effort` slows a question that has a stuck term, even if its verdict or its decimal didn't
+need more. `"2 pizza crusts" "pizza crusts" -w "1 m"` takes under 0.1 s, or 11 s with `-e 30000`.
+`"1/3 pizza crust" "pizza crusts" -n 1 -d 5000` takes a second, or 6 s with `-e 100000`.
+
+## How long it takes
 5,000 terms take from 0.05 s, with one square root, to about a second, with two of them and pi.
 Giving up takes about 0.1 s for each pi that uses up its effort. The time goes as the square of a
 number's length, so one with 10,000 digits can hold up the first term for seconds, and one with
 100,000 for many minutes. A margin with 2,000 zeros after the point takes about a second to meet,
-and that time goes as the cube of the number of zeros. 12 km in pizza crusts takes under a second
-to 5,000 places, and 5 s to 10,000. A decimal that has to get past a term with 2,000 digits, in a
-question with pi, can take a minute. So does `pi pi -d 10000`, whose first term never settles.
+and that time goes as the cube of the number of zeros.
+
+Nothing is printed while a decimal is being worked out. 12 km in pizza crusts takes under a second
+to 5,000 places, and 5 s to 10,000. With four pis, 10,000 places take about 10 s. A decimal that has
+to get past a term with 2,000 digits, in a question with pi, can take a minute. So does
+`pi pi -d 10000`, whose first term never settles. Giving up on a half that's 4,000 places down takes
+a minute and a half.
 
 Thousands of terms take longer if they're all large, above all in a question with pi. The time goes
 roughly as the square of the last fraction's length. It's also a few times longer if the distance
@@ -120,7 +166,7 @@ start from the formula that your question was read as, and they don't say that t
 So reading what you typed, writing the numbers into the usual prose, and getting an answer at all
 are only tested.
 
-**Proved:**
+### What's proved
 - Each term that's printed is that term of the answer's continued fraction, so none is ever taken
   back (src/expansion.stet, src/main.stet).
 - The command says `exact` only if its last fraction is the answer, and `more` only if it isn't.
@@ -149,30 +195,33 @@ that it's been narrowed to so far, and the rules above are proved for every frac
 inside its own (src/source.stet). That the rules then hold for the irrational number itself is
 ordinary mathematics, and isn't checked. Pi is taken to be 4/(1 + 1/(3 + 4/(5 + 9/(7 + ...)))).
 
-**Only tested:**
-- Turning what's typed into the formula and the margin. That includes decimal points, percentages,
-  the order of operations, dimensions, and what's inside `sqrt` and `diagonal`. Random typed
-  questions, with pi, roots and units, are run through the command and compared with a separate
-  model (src/typing.tests, src/model.tests).
-- That a comma like `1,500` and a dash like `5 ft-7 in` are refused, and that others aren't.
-- Each unit's length, against that model's own table.
-- That pi's continued fraction is pi, against Machin's formula.
-- That the command finishes: it comes to the end of a rational answer, settles the terms that it
-  should, gives up on the others within `--effort`, and doesn't crash. No root or pi can spend
-  another's effort.
-- That the terms stop at the first that's close enough, that a verdict comes when it should, as it
-  always does if everything is rational, and that a bad margin is refused. Random typed margins are
-  compared with the model, and small ones with a search of every denominator (src/judge.tests).
-- That a decimal comes when it should, as it always does if everything is rational, that the command
-  gives up on it otherwise, and that the output before it is just what it would be without
-  `--decimals`. Random typed questions are asked both ways, and compared with the model.
-- That there's an interval to report once a term has been printed, and that it's narrow.
-- The prose: its mixed numbers, its "more than" and "less than", and where it puts each number.
-- The exit codes, and that the lines reach the output.
-- Speed. Runs of 3,000 terms, margins with 2,000 zeros, decimals with 10,000 places, and the longest
-  and deepest questions, are checked against Python's integers under a time limit
-  (test/reference.py). So are thousands of large terms with pi (test/large_terms.py).
+### What's only tested
+The tests in src/examples/ run the command on fixed questions. Those in src/comparisons/ run it on
+random ones, with pi, roots and units, and compare it with a slow, separate model (src/model.tests).
+`stet test --scripts` runs them all, and `stet prove` checks the proofs.
+- What you type is turned into the right formula and margin. That includes decimal points,
+  percentages, the order of operations, dimensions, and what's inside `sqrt` and `diagonal`.
+- A comma like `1,500` and a dash like `5 ft-7 in` are refused, and others aren't.
+- Each unit has the length that the model's own table gives it.
+- Pi's continued fraction agrees with Machin's formula for pi.
+- The command finishes. It comes to the end of a rational answer, settles the terms that it should,
+  gives up on the others within `--effort`, and doesn't crash. No root or pi can spend another's
+  effort.
+- The terms stop at the first that's close enough, and a bad margin is refused. A verdict comes when
+  it should, as it always does if everything is rational. Random typed margins are compared with the
+  model, and small ones with a search of every denominator (src/judge.tests).
+- A decimal comes when it should, as it always does if everything is rational, and otherwise the
+  command gives up on it. The output before it is just what it would be without `--decimals`. Random
+  typed questions are asked both ways, and compared with the model.
+- There's an interval to report once a term has been printed, and it's narrow.
+- The prose has the right mixed numbers, says "more than" and "less than" rightly, and puts each
+  number in its place.
+- The exit codes are right, and the lines reach the output.
+- The command is fast enough. Runs of 3,000 terms, margins with 2,000 zeros, decimals with 10,000
+  places, and the longest and deepest questions, are checked against Python's integers under a time
+  limit (test/reference.py). So are thousands of large terms with pi (test/large_terms.py).
 
-**Checked as it runs:** the `require` and `where` lines, such as that a denominator is positive, and
-that a common factor leaves no remainder when it's canceled. If one failed, the command would stop
+### What's checked as it runs
+The command checks its `require` and `where` lines, such as that a denominator is positive. It also
+checks that a common factor leaves no remainder when it's canceled. If a check failed, it would stop
 with a panic.
